@@ -64,14 +64,41 @@ pub fn Tuner.new(start: Bin, options: Options = Options {}) -> Tuner<Bin> {
 // state's natural probability and q is the chance of proposing a move.
 pub fn Tuner.propose(edit self, to: Bin, random: F64, log_ratio: F64 = 0.0) -> Bool
     fails InvalidProposal {
+  spec before = old self
+  spec discovers = not before.tallies.has(to) and log_ratio != -F64.infinity()
+
   claim succeeds == acceptance.is_valid(random, log_ratio)
-  claim if fails { identical(self, old self) }
+  claim if fails { identical(self, before) }
+  claim identical(@options, before.options)
+
+  claim if succeeds {
+    @current() == if result { to } else { before.current() }
+  }
+
+  claim if succeeds {
+    @bins() == if discovers { before.bins() + [to] } else { before.bins() }
+  }
+
+  claim if succeeds { @has_one_more_visit_than(before) }
+  claim if succeeds { @has_one_more_penalty_than(before) }
+  claim if succeeds { @has_tested_visit(before, discovers) }
+  claim if succeeds and @inverse_step == before.inverse_step {
+    @is_settled() == (before.is_settled() and not discovers)
+  }
+
+  claim if succeeds {
+    log_bias = before.penalty_or_guess(before.current()) - before.penalty_or_guess(to)
+    if log_ratio == -F64.infinity() {
+      not result
+    } else {
+      result == acceptance.accepts(log_bias, log_ratio, random)
+    }
+  }
 
   acceptance.validate(random, log_ratio)
 
   // An impossible move discovers nothing, since a bin with no way in would fail the test forever.
-  is_possible = log_ratio > -F64.infinity()
-  target = if is_possible { @find_or_discover(to) } else { @position }
+  target = if acceptance.is_possible(log_ratio) { @find_or_discover(to) } else { @position }
   log_bias = @tallies.value_at(@position).penalty - @tallies.value_at(target).penalty
   is_accepted = acceptance.accepts(log_bias, log_ratio, random)
   if is_accepted { @position = target }
@@ -83,7 +110,25 @@ pub fn Tuner.propose(edit self, to: Bin, random: F64, log_ratio: F64 = 0.0) -> B
 
 // Makes a bin known before the walk finds it, so that tuning can't settle without it. If the walk
 // can't reach it, the step never shrinks again. Adding a known bin does nothing.
-pub fn Tuner.add_bin(edit self, bin: Bin) { _ = @find_or_discover(bin) }
+pub fn Tuner.add_bin(edit self, bin: Bin) {
+  spec before = old self
+
+  claim if before.tallies.has(bin) {
+    identical(self, before)
+  } else {
+    @bins() == before.bins() + [bin]
+      and not @is_settled()
+      and every other: Bin { @test_visits(other) == 0 }
+  }
+
+  claim @inverse_step == before.inverse_step and @current() == before.current()
+  claim every other: Bin {
+    @visits(other) == before.visits(other)
+      and identical(@penalty_or_guess(other), before.penalty_or_guess(other))
+  }
+
+  _ = @find_or_discover(bin)
+}
 
 // Returns the bin's position.
 fn Tuner.find_or_discover(edit self, bin: Bin) -> Size {
@@ -119,7 +164,11 @@ fn Tuner.shrink_step_if_even(edit self) {
 }
 
 // The penalty that the next visit adds to its bin.
-pub fn Tuner.step(self) -> F64 { 1.0 / F64(@inverse_step) }
+pub fn Tuner.step(self) -> F64 {
+  claim 0.0 < result <= 1.0 and result == 1.0 / F64(@inverse_step)
+
+  1.0 / F64(@inverse_step)
+}
 
 // Whether the step is down to `final_step`, and the test has passed since the last discovery.
 // Tuning may go on after that. A walk that can't return to some bin never settles, so give the loop
@@ -146,3 +195,42 @@ pub fn Tuner.test_visits(self, bin: Bin) -> Size {
 
 // A bin's penalty, or none if it isn't known. Only the differences between penalties matter.
 pub fn Tuner.penalty(self, bin: Bin) -> F64? { @tallies.get(bin)?.penalty }
+
+// The claims above are written in these terms.
+
+// A bin that isn't known yet would start level with the current one.
+spec fn Tuner.penalty_or_guess(self, bin: Bin) -> F64 {
+  @penalty(bin) else @tallies.value_at(@position).penalty
+}
+
+// The current bin has gained one visit, and no other has gained any.
+spec fn Tuner.has_one_more_visit_than(self, before: Tuner<Bin>) -> Bool {
+  @proposals == before.proposals + 1
+    and every bin: Bin { @visits(bin) == before.visits(bin) + Int(bin == @current()) }
+}
+
+// The current bin's penalty has grown by one step, and no other has changed.
+spec fn Tuner.has_one_more_penalty_than(self, before: Tuner<Bin>) -> Bool {
+  every bin: Bin {
+    was = before.penalty_or_guess(bin)
+    if @penalty(bin) is some(now) {
+      identical(now, if bin == @current() { was + before.step() } else { was })
+    }
+  }
+}
+
+// The test has judged the visits so far, or only the latest after a discovery. If they were even,
+// the step has halved and the test has restarted. Otherwise the step is the same.
+spec fn Tuner.has_tested_visit(self, before: Tuner<Bin>, discovers: Bool) -> Bool {
+  judged = range_list(0, @tallies.size).map(position => {
+    earlier = if discovers { 0 } else { before.histogram.counts.get(position) else 0 }
+    earlier + Int(position == @position)
+  })
+
+  min_visits = max(@options.min_visits, before.inverse_step)
+  if evenness.is_even(judged, @options.evenness_percent, min_visits) {
+    @inverse_step == 2 * before.inverse_step and every count in @histogram.counts { count == 0 }
+  } else {
+    @inverse_step == before.inverse_step and @histogram.counts == judged
+  }
+}

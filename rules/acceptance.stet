@@ -25,9 +25,16 @@ pub fn validate(random: F64, log_ratio: F64) fails InvalidProposal {
   if log_ratio.is_nan() { fail :log_ratio_is_nan }
 }
 
+pub fn is_possible(log_ratio: F64) -> Bool { log_ratio > -F64.infinity() }
+
 // `log_bias` is how much the bins' weights favor the move, and `log_ratio` is how much the user's
 // own model does.
 pub fn accepts(log_bias: F64, log_ratio: F64, random: F64) -> Bool {
+  // No weight takes the walk where the user's model says that it can't go.
+  claim if log_ratio == -F64.infinity() { not result }
+  claim if log_bias >= 0.0 and log_ratio >= 0.0 { result }
+
+  if not is_possible(log_ratio) { return false }
   log_chance = log_bias + log_ratio
   log_chance >= 0.0 or random < log_chance.exp()
 }
