@@ -8,7 +8,9 @@ must only panic explicitly
 
 import ./rules/acceptance
 import ./rules/evenness { Histogram }
+import ./rules/shares
 
+pub type Estimate = shares.Estimate
 pub type InvalidProposal = acceptance.InvalidProposal
 pub type Percent = evenness.Percent
 pub type Step = F64 where 0.0 < it <= 1.0
@@ -175,6 +177,13 @@ pub fn Tuner.step(self) -> F64 {
 // a budget too.
 pub fn Tuner.is_settled(self) -> Bool {
   @has_passed_since_discovery and @step() <= @options.final_step
+}
+
+// How common each visited bin naturally is. These are rough until tuning is settled. A bin with no
+// visits is left out, since its penalty is still a guess.
+pub fn Tuner.estimates(self) -> Map<Bin, Estimate> {
+  visited = @tallies.filter((_, tally) => tally.visits > 0)
+  shares.from_logs(visited.map((bin, tally) => (bin, tally.penalty)))
 }
 
 // The bin that the walk is in.

@@ -63,3 +63,11 @@ test "a long stay in one bin doesn't use up the step" {
   tuner.force(List.filled(10_000, 0))
   expect tuner.step() == 1.0 / 8192.0
 }
+
+test "only a bin that has been visited has an estimate" {
+  var tuner = Tuner<Text>.new("here")
+  tuner.add_bin("elsewhere")
+  expect tuner.estimates().is_empty()
+  expect tuner.propose("here", 0.5)
+  expect tuner.estimates().keys() == ["here"] and tuner.estimates()["here"].share == 1.0
+}

@@ -1,0 +1,54 @@
+// Runs whole walks on problems whose exact answers are known.
+import flatwalk { Estimate, Options, Tuner }
+import random
+
+const coin_count = 20
+
+// Flips one coin at a time, and bins the coins by how many are heads.
+fn tune_coins(edit rng: random.Rng) -> Tuner<Int> {
+  var coins: u32 = 0, tuner = Tuner.new(0)
+  while not tuner.is_settled() {
+    expect tuner.proposals < 1_000_000
+    next = coins ^ (1 << rng.below(coin_count))
+    if tuner.propose(next.count_ones(), rng.float()) { coins = next }
+  }
+
+  tuner
+}
+
+fn expect_binomial(estimates: Map<Int, Estimate>) {
+  expect estimates.size == coin_count + 1
+  var exact = F64(2).powi(-coin_count)
+  for heads in 0..=coin_count {
+    expect estimates[heads].log_share.is_near(exact.ln(), 0.2)
+    exact *= F64(coin_count - heads) / F64(heads + 1)
+  }
+}
+
+test "the estimates for coins are binomial, down to one in a million" {
+  var rng = random.new(each(1..=3))
+  expect_binomial(tune_coins(edit rng).estimates())
+}
+
+test "a log ratio corrects for unequal states and lopsided proposals" {
+  natural = [0.9, 0.099, 0.001]
+  proposed = [0.2, 0.7, 0.1]
+  var rng = random.new(each(1..=3)), tuner = Tuner.new(0)
+  for _ in 0..100_000 {
+    from = tuner.current()
+    to = rng.weighted(proposed) else panic("the weights are positive")
+    ratio = natural[to] * proposed[from] / (natural[from] * proposed[to])
+    _ = tuner.propose(to, rng.float(), ratio.ln())
+  }
+
+  estimates = tuner.estimates()
+  for bin, share in natural { expect estimates[bin].log_share.is_near(share.ln(), 0.1) }
+}
+
+test "a rare bin that's found after a long idle is still tuned" {
+  var rng = random.new(each(1..=3)), tuner = Tuner.new(false, Options { final_step: 1e-3 })
+  for _ in 0..10_000 { _ = tuner.propose(false, rng.float()) }
+  for _ in 0..500_000 { _ = tuner.propose(rng.below(50) == 0, rng.float()) }
+  expect tuner.is_settled()
+  expect tuner.estimates()[true].share.is_near(0.02, 0.004)
+}
