@@ -8,11 +8,15 @@ must only panic explicitly
 
 import ./rules/acceptance
 import ./rules/evenness { Histogram }
+import ./rules/frozen
 import ./rules/shares
 
 pub type Estimate = shares.Estimate
 pub type InvalidProposal = acceptance.InvalidProposal
 pub type Percent = evenness.Percent
+pub type WeightNotFinite = frozen.WeightNotFinite
+pub type Weights<Bin: Key + Copy + Owned> = frozen.Weights<Bin>
+
 pub type Step = F64 where 0.0 < it <= 1.0
 
 pub data Options {
@@ -184,6 +188,14 @@ pub fn Tuner.is_settled(self) -> Bool {
 pub fn Tuner.estimates(self) -> Map<Bin, Estimate> {
   visited = @tallies.filter((_, tally) => tally.visits > 0)
   shares.from_logs(visited.map((bin, tally) => (bin, tally.penalty)))
+}
+
+// Returns weights for a final run, which further tuning doesn't affect. The commonest bin has a log
+// weight of 0, and rarer ones have more.
+pub fn Tuner.freeze(self) -> Weights<Bin> {
+  largest = @tallies.map((_, tally) => tally.penalty).max() else panic("a tuner always has a bin")
+  log_weights = Map.of_pairs(@tallies.map((bin, tally) => (bin, largest - tally.penalty)))
+  Weights.new(log_weights) catch _ { panic("a penalty is finite, as each visit adds at most 1") }
 }
 
 // The bin that the walk is in.

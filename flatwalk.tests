@@ -71,3 +71,12 @@ test "only a bin that has been visited has an estimate" {
   expect tuner.propose("here", 0.5)
   expect tuner.estimates().keys() == ["here"] and tuner.estimates()["here"].share == 1.0
 }
+
+test "frozen weights favor the less penalized bins, and ignore further tuning" {
+  var tuner = Tuner.new(0)
+  tuner.force([1, 0, 0, 0])
+  weights = tuner.freeze()
+  tuner.force([1, 1, 1, 1, 2])
+  expect weights.log_weights == Map.of_pairs([(0, 0.0), (1, 2.0)])
+  expect tuner.freeze().log_weights == Map.of_pairs([(0, 3.0), (1, 1.0), (2, 0.0)])
+}

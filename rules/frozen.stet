@@ -1,0 +1,36 @@
+// Frozen weights. Only this module could change them, and nothing in it does.
+
+must only panic explicitly
+
+import ./acceptance
+
+pub type Weights<Bin: Key + Copy + Owned> { pub readonly log_weights: Map<Bin, F64> }
+
+pub data WeightNotFinite {}
+
+pub WeightNotFinite is Shown {
+  fn text(self) -> Text { "a log weight must be a finite number" }
+}
+
+// Rebuilds weights from their `log_weights`, such as those that were saved by an earlier run.
+pub fn Weights.new(take log_weights: Map<Bin, F64>) -> Weights<Bin> fails WeightNotFinite {
+  claim succeeds == every _, log_weight in old log_weights { log_weight.is_finite() }
+  claim if succeeds { identical(result.log_weights, old log_weights) }
+
+  if log_weights.any((_, log_weight) => not log_weight.is_finite()) { fail WeightNotFinite {} }
+  Weights { log_weights }
+}
+
+// The log of how much each state in a bin is favored. An unknown bin gets 0, like the commonest
+// one, since a larger guess could trap the walk there.
+pub fn Weights.log_weight(self, bin: Bin) -> F64 { @log_weights.get(bin) else 0.0 }
+
+// What a visit to a bin should count for in a weighted mean, so that the bias cancels out.
+pub fn Weights.sample_weight(self, bin: Bin) -> F64 { (-@log_weight(bin)).exp() }
+
+// Decides a move as `Tuner.propose` does, but records nothing, so many walks can share the weights.
+pub fn Weights.accepts(self, from: Bin, to: Bin, random: F64, log_ratio: F64 = 0.0) -> Bool
+    fails acceptance.InvalidProposal {
+  acceptance.validate(random, log_ratio)
+  acceptance.accepts(@log_weight(to) - @log_weight(from), log_ratio, random)
+}
