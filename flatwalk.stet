@@ -6,12 +6,14 @@ pub module
 
 must only panic explicitly
 
+import ./final_run
 import ./rules/acceptance
 import ./rules/evenness { Histogram }
 import ./rules/frozen
 import ./rules/shares
 
 pub type Estimate = shares.Estimate
+pub type FinalRun<Bin: Key + Copy + Owned> = final_run.FinalRun<Bin>
 pub type InvalidProposal = acceptance.InvalidProposal
 pub type Percent = evenness.Percent
 pub type WeightNotFinite = frozen.WeightNotFinite

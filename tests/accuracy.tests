@@ -1,5 +1,5 @@
 // Runs whole walks on problems whose exact answers are known.
-import flatwalk { Estimate, Options, Tuner }
+import flatwalk { Estimate, FinalRun, Options, Tuner, Weights }
 import random
 
 const coin_count = 20
@@ -51,4 +51,34 @@ test "a rare bin that's found after a long idle is still tuned" {
   for _ in 0..500_000 { _ = tuner.propose(rng.below(50) == 0, rng.float()) }
   expect tuner.is_settled()
   expect tuner.estimates()[true].share.is_near(0.02, 0.004)
+}
+
+test "a final run spends its time evenly, and still gives the natural answers" {
+  var rng = random.new(each(1..=3))
+  weights = tune_coins(edit rng).freeze()
+  var coins: u32 = 0, run = FinalRun.new(weights, 0), squares = 0.0, total_weight = 0.0
+  for _ in 0..(coin_count + 1) * 20_000 {
+    next = coins ^ (1 << rng.below(coin_count))
+    if run.propose(next.count_ones(), rng.float()) { coins = next }
+    weight = weights.sample_weight(run.current())
+    squares += weight * F64(coins.count_ones() - coin_count / 2).powi(2)
+    total_weight += weight
+  }
+
+  for heads in 0..=coin_count { expect 16_000 < run.visits(heads) < 24_000 }
+  expect_binomial(run.estimates())
+  expect (squares / total_weight).is_near(F64(coin_count) / 4.0, 0.1)  // This is the variance.
+}
+
+test "a final run is unbiased even with wrong or missing weights" {
+  natural = [0.7, 0.2, 0.1]
+  var rng = random.new(each(1..=3))
+  var run = FinalRun.new(Weights.new(Map.of_pairs([(0, 1.0), (1, -0.5)])), 0)
+  for _ in 0..100_000 {
+    to = rng.weighted(natural) else panic("the weights are positive")
+    _ = run.propose(to, rng.float())
+  }
+
+  estimates = run.estimates()
+  for bin, share in natural { expect estimates[bin].share.is_near(share, 0.01) }
 }

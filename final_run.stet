@@ -1,0 +1,59 @@
+// A walk under frozen weights. Its rule for accepting a move never changes, so dividing its visits
+// by the weights removes their bias, even if tuning got them somewhat wrong.
+
+must only panic explicitly
+
+import ./rules/acceptance { InvalidProposal }
+import ./rules/frozen { Weights }
+import ./rules/shares { Estimate }
+
+pub type FinalRun<Bin: Key + Copy + Owned> {
+  pub readonly weights: Weights<Bin>,
+  pub readonly proposals: Size,
+  bin: Bin,
+  counts: Map<Bin, Size>,
+}
+  claim @proposals == @counts.values().sum()
+  claim every pub method { identical(@weights, old @weights) }
+
+// Starts a run for a walk that's in the bin `start`.
+pub fn FinalRun.new(weights: Weights<Bin>, start: Bin) -> FinalRun<Bin> {
+  claim identical(result.weights, weights) and result.current() == start and result.proposals == 0
+
+  FinalRun { weights, proposals: 0, bin: start, counts: Map() }
+}
+
+// Decides a move and counts a visit, as `Tuner.propose` does, but penalizes nothing.
+pub fn FinalRun.propose(edit self, to: Bin, random: F64, log_ratio: F64 = 0.0) -> Bool
+    fails InvalidProposal {
+  spec before = old self
+
+  claim succeeds == acceptance.is_valid(random, log_ratio)
+  claim if succeeds { @proposals == before.proposals + 1 } else { identical(self, before) }
+  claim if succeeds {
+    @current() == if result { to } else { before.current() }
+  }
+
+  claim if succeeds {
+    every bin: Bin { @visits(bin) == before.visits(bin) + Int(bin == @current()) }
+  }
+
+  claim if succeeds and log_ratio == -F64.infinity() { not result }
+
+  is_accepted = @weights.accepts(@bin, to, random, log_ratio)
+  if is_accepted { @bin = to }
+  @counts.get_or_insert(@bin, 0) += 1
+  @proposals += 1
+  is_accepted
+}
+
+// The bin that the walk is in.
+pub fn FinalRun.current(self) -> Bin { @bin }
+
+// A bin's visits in this run.
+pub fn FinalRun.visits(self, bin: Bin) -> Size { @counts.get(bin) else 0 }
+
+// How common each bin naturally is, judging by this run alone. A bin with no visits is left out.
+pub fn FinalRun.estimates(self) -> Map<Bin, Estimate> {
+  shares.from_logs(@counts.map((bin, count) => (bin, F64(count).ln() - @weights.log_weight(bin))))
+}

@@ -1,0 +1,17 @@
+test "a final run counts each proposal, and divides the visits by the weights" {
+  weights =
+    Weights<Text>.new(Map.of_pairs([("common", 0.0), ("rare", F64(8).ln()), ("unseen", 9.0)]))
+  var run = FinalRun.new(weights, "common")
+  expect run.estimates().is_empty()
+  expect run.propose("rare", 0.9)
+  expect not run.propose("common", 0.13)
+  expect run.propose("common", 2.0) fails :random_out_of_range
+  expect run.propose("common", 0.12)
+  expect run.proposals == 3 and run.visits("rare") == 2 and run.visits("common") == 1
+  expect run.weights.log_weights == weights.log_weights
+
+  estimates = run.estimates()
+  expect estimates.size == 2
+  expect estimates["rare"].share.is_near(0.2, 1e-12)
+    and estimates["common"].share.is_near(0.8, 1e-12)
+}
