@@ -80,3 +80,12 @@ test "frozen weights favor the less penalized bins, and ignore further tuning" {
   expect weights.log_weights == Map.of_pairs([(0, 0.0), (1, 2.0)])
   expect tuner.freeze().log_weights == Map.of_pairs([(0, 3.0), (1, 1.0), (2, 0.0)])
 }
+
+// This would run out of time if each discovery or each proposal looked at every bin.
+test "half a million bins are discovered, and pass the test" {
+  bins = List.filled_by(500_000, bin => bin)
+  var tuner = Tuner.new(0, Options { min_visits: 2 })
+  for _ in 0..3 { tuner.force(bins) }
+  expect tuner.step() == 0.5
+  expect tuner.estimates().size == bins.size and tuner.freeze().log_weights.size == bins.size
+}
