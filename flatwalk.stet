@@ -26,7 +26,7 @@ pub data Options {
   evenness_percent: Percent = 80,
   // It also needs this many visits, or 1 / step if that's more.
   min_visits: Size = 100,
-  // Tuning is settled at this step. It takes at least 1 / final_step proposals for each bin.
+  // Tuning is settled at this step. Expect 1 / final_step proposals for each bin, or more.
   final_step: Step = 1e-4,
 }
 
