@@ -1,0 +1,122 @@
+// Tunes walks with default options, and checks their estimates at the first moment that they're
+// settled. They take tens of millions of proposals each, which is too many for an ordinary test.
+import flatwalk { FinalRun, Tuner }
+import random
+
+// A generator that draws each state afresh. The first `widths[0]` numbers are in bin 0, and so on.
+data Generator { widths: List<Int> }
+
+const rare = 0
+
+fn Generator.draw(self, edit rng: random.Rng) -> Int {
+  var rest = rng.below(@widths.sum())
+  for bin, width in @widths {
+    if rest < width { return bin }
+    rest -= width
+  }
+
+  panic("the draw is less than the sum of the widths")
+}
+
+type Report { failures: Size = 0 }
+
+fn Report.add(edit self, is_right: Bool, finding: Str) {
+  Console.print("{if is_right { "ok" } else { "WRONG" }}: {finding}")
+  if not is_right { @failures += 1 }
+}
+
+fn Report.check_settled(edit self, walk: Str, tuner: Tuner<Int>) {
+  @add(tuner.is_settled(), "{walk}: tuning took {tuner.proposals.with_commas()} proposals")
+}
+
+fn Report.check_share(edit self, walk: Str, tuner: Tuner<Int>, bin: Int, exact: F64) {
+  ratio = (tuner.estimates().get(bin)?.share else 0.0) / exact
+  @add(0.5 <= ratio <= 2.0, "{walk}: bin {bin} has {ratio} times its exact share")
+}
+
+// The walk starts in the last bin, which is the ordinary one.
+fn Report.check_tuning(
+  edit self,
+  walk: Str,
+  generator: Generator,
+  declared: [Int],
+  edit rng: random.Rng,
+) -> Tuner<Int> {
+  var tuner = Tuner<Int>.new(generator.widths.size - 1)
+  for bin in declared { tuner.add_bin(bin) }
+  while not tuner.is_settled() and tuner.proposals < 200_000_000 {
+    to = generator.draw(edit rng)
+    _ = tuner.propose(to, rng.float())
+  }
+
+  @check_settled(walk, tuner)
+  for bin, width in generator.widths {
+    @check_share(walk, tuner, bin, F64(width) / F64(generator.widths.sum()))
+  }
+
+  tuner
+}
+
+fn Report.check_final_run(
+  edit self,
+  walk: Str,
+  generator: Generator,
+  tuner: Tuner<Int>,
+  edit rng: random.Rng,
+) {
+  var run = FinalRun.new(tuner.freeze(), tuner.current())
+  for _ in 0..20_000_000 {
+    to = generator.draw(edit rng)
+    _ = run.propose(to, rng.float())
+  }
+
+  part = F64(run.visits(rare)) / F64(run.proposals)
+  @add(0.2 <= part <= 0.8, "{walk}: the final run spent {part} of its visits in the rare bin")
+}
+
+fn Report.check_coins(edit self, walk: Str, edit rng: random.Rng) {
+  var coins: u64 = 0, tuner = Tuner.new(0)
+  while not tuner.is_settled() and tuner.proposals < 10_000_000 {
+    next = coins ^ (1 << rng.below(60))
+    if tuner.propose(next.count_ones(), rng.float()) { coins = next }
+  }
+
+  @check_settled(walk, tuner)
+  @check_share(walk, tuner, 60, 8.67e-19)
+}
+
+fn main() -> u8 {
+  one_in_100_000 = Generator { widths: [1, 99_999] }
+  one_in_10_000 = Generator { widths: [1, 9_999] }
+  four_bins = Generator { widths: [1, 100, 10_000, 89_899] }
+  var report = Report {}
+
+  for seed in 1..=5 {
+    var rng = random.new(seed)
+    walk = "1 in 100,000, seed {seed}"
+    tuner = report.check_tuning(walk, one_in_100_000, [rare], edit rng)
+    report.check_final_run(walk, one_in_100_000, tuner, edit rng)
+  }
+
+  for seed in 1..=5 {
+    var rng = random.new(seed)
+    _ = report.check_tuning("1 in 10,000, seed {seed}", one_in_10_000, [rare], edit rng)
+  }
+
+  for seed in 1..=5 {
+    var rng = random.new(seed)
+    _ = report.check_tuning("four bins, seed {seed}", four_bins, [rare], edit rng)
+  }
+
+  for seed in [1, 11, 16] {
+    var rng = random.new(seed)
+    _ = report.check_tuning("four undeclared bins, seed {seed}", four_bins, [], edit rng)
+  }
+
+  for seed in 1..=3 {
+    var rng = random.new(seed)
+    report.check_coins("60 coins, seed {seed}", edit rng)
+  }
+
+  if report.failures == 0 { 0 } else { 1 }
+}
