@@ -11,6 +11,7 @@ import ./rules/acceptance
 import ./rules/evenness { Histogram }
 import ./rules/frozen
 import ./rules/shares
+import ./rules/tours { Tours }
 
 pub type Estimate = shares.Estimate
 pub type FinalRun<Bin: Key + Copy + Owned> = final_run.FinalRun<Bin>
@@ -26,9 +27,15 @@ pub data Options {
   evenness_percent: Percent = 80,
   // It also needs this many visits, or 1 / step if that's more.
   min_visits: Size = 100,
-  // Tuning is settled at this step. Expect 1 / final_step proposals for each bin, or more.
+  // Tuning isn't settled above this step. Expect 1 / final_step proposals for each bin, or more.
   final_step: Step = 1e-4,
 }
+
+// While a bin waits for a visit, the others' penalties grow, and so its estimate falls. To settle,
+// the longest tour may add no more than 1 / this to the bins' mean penalty. It was chosen by
+// simulation: at 25 the worst estimate is typically off by 15%, and at 10 it's sometimes off by a
+// factor of 2.
+const tours_per_unit_penalty = 25
 
 // Up to a constant, a bin's penalty tends to the log of how common it naturally is.
 type Tally { penalty: F64, visits: Size }
@@ -38,11 +45,13 @@ pub type Tuner<Bin: Key + Copy + Owned> {
   pub readonly proposals: Size,
   tallies: Map<Bin, Tally>,
   histogram: Histogram,  // It numbers the bins by their positions in `tallies`.
+  tours: Tours,          // So does this.
   position: Size,        // The position of the bin that the walk is in.
   inverse_step: Size,
   has_passed_since_discovery: Bool,
 }
   claim @histogram.counts.size == @tallies.size and @position < @tallies.size
+  claim @tours.waits.size == @tallies.size
   claim @proposals == @tallies.values().sum(tally => tally.visits)
   // However long the walk idles, the step is never less than 1 / (proposals + 1).
   claim 1 <= @inverse_step <= 1 + @proposals - @histogram.counts.sum()
@@ -50,6 +59,7 @@ pub type Tuner<Bin: Key + Copy + Owned> {
 // Starts tuning a walk that's in the bin `start`, with a step of 1.
 pub fn Tuner.new(start: Bin, options: Options = Options {}) -> Tuner<Bin> {
   claim result.current() == start and result.proposals == 0 and result.inverse_step == 1
+  claim not result.has_passed_since_discovery
 
   var tallies = Map<Bin, Tally>()
   tallies[start] = Tally { penalty: 0.0, visits: 0 }
@@ -58,6 +68,7 @@ pub fn Tuner.new(start: Bin, options: Options = Options {}) -> Tuner<Bin> {
     proposals: 0,
     tallies,
     histogram: Histogram.new(),
+    tours: Tours.new(),
     position: 0,
     inverse_step: 1,
     has_passed_since_discovery: false,
@@ -78,6 +89,7 @@ pub fn Tuner.propose(edit self, to: Bin, random: F64, log_ratio: F64 = 0.0) -> B
   claim succeeds == acceptance.is_valid(random, log_ratio)
   claim if fails { identical(self, before) }
   claim identical(@options, before.options)
+  claim @longest_tour() >= before.longest_tour()
 
   claim if succeeds {
     @current() == if result { to } else { before.current() }
@@ -90,8 +102,15 @@ pub fn Tuner.propose(edit self, to: Bin, random: F64, log_ratio: F64 = 0.0) -> B
   claim if succeeds { @has_one_more_visit_than(before) }
   claim if succeeds { @has_one_more_penalty_than(before) }
   claim if succeeds { @has_tested_visit(before, discovers) }
+  claim if succeeds { @has_waited_one_more_than(before) }
+  claim if succeeds {
+    @has_passed_since_discovery
+      == (@inverse_step > before.inverse_step
+        or (before.has_passed_since_discovery and not discovers))
+  }
+
   claim if succeeds and @inverse_step == before.inverse_step {
-    @is_settled() == (before.is_settled() and not discovers)
+    @is_settled() == (before.is_settled() and not discovers and @is_step_fine_enough())
   }
 
   claim if succeeds {
@@ -126,10 +145,13 @@ pub fn Tuner.add_bin(edit self, bin: Bin) {
   } else {
     @bins() == before.bins() + [bin]
       and not @is_settled()
+      and not @has_passed_since_discovery
+      and @tours.waits == before.tours.waits + [0]
       and every other: Bin { @test_visits(other) == 0 }
   }
 
   claim @inverse_step == before.inverse_step and @current() == before.current()
+  claim @longest_tour() == before.longest_tour()
   claim every other: Bin {
     @visits(other) == before.visits(other)
       and identical(@penalty_or_guess(other), before.penalty_or_guess(other))
@@ -146,6 +168,7 @@ fn Tuner.find_or_discover(edit self, bin: Bin) -> Size {
   // its penalty had caught up.
   penalty = @tallies.value_at(@position).penalty
   @tallies[bin] = Tally { penalty, visits: 0 }
+  @tours.add_bin()
   @histogram.add_bin()
   @histogram.restart()
   @has_passed_since_discovery = false
@@ -158,6 +181,7 @@ fn Tuner.visit_current(edit self) {
   tally.penalty += step
   tally.visits += 1
   @histogram.add_visit(@position)
+  @tours.add_visit(@position)
   @proposals += 1
 }
 
@@ -178,12 +202,27 @@ pub fn Tuner.step(self) -> F64 {
   1.0 / F64(@inverse_step)
 }
 
-// Whether the step is down to `final_step`, and the test has passed since the last discovery.
-// Tuning may go on after that. A walk that can't return to some bin never settles, so give the loop
-// a budget too.
+// Whether the evenness test has passed since the last discovery, and the step is down to both
+// `final_step` and known bins / (25 * `longest_tour`). Tuning may go on after that, and a discovery
+// or a longer tour can unsettle it. A walk that can't return to some bin never settles, so give the
+// loop a budget too.
 pub fn Tuner.is_settled(self) -> Bool {
-  @has_passed_since_discovery and @step() <= @options.final_step
+  claim result
+    == (@has_passed_since_discovery and @step() <= @options.final_step and @is_step_fine_enough())
+
+  // No bin has been waiting for long enough to raise the mean penalty by over 0.08, at this step.
+  claim if result {
+    every wait in @tours.waits { 100 * wait <= 8 * @tallies.size * @inverse_step }
+  }
+
+  @has_passed_since_discovery
+    and @step() <= @options.final_step
+    and tours_per_unit_penalty * @tours.longest <= i128(@tallies.size) * @inverse_step
 }
+
+// The most proposals that any tour has taken, including the one that's under way. A tour lasts
+// until every known bin has had a visit, and then the next one begins.
+pub fn Tuner.longest_tour(self) -> Size { @tours.longest }
 
 // How common each visited bin naturally is. These are rough until tuning is settled. A bin with no
 // visits is left out, since its penalty is still a guess.
@@ -240,6 +279,18 @@ spec fn Tuner.has_one_more_penalty_than(self, before: Tuner<Bin>) -> Bool {
       identical(now, if bin == @current() { was + before.step() } else { was })
     }
   }
+}
+
+// The current bin's wait is over, and each other bin has waited for one more proposal.
+spec fn Tuner.has_waited_one_more_than(self, before: Tuner<Bin>) -> Bool {
+  every position, wait in @tours.waits {
+    wait == if position == @position { 0 } else { (before.tours.waits.get(position) else 0) + 1 }
+  }
+}
+
+// The step is at most known bins / (25 * the longest tour).
+spec fn Tuner.is_step_fine_enough(self) -> Bool {
+  25 * @longest_tour() <= @tallies.size * @inverse_step
 }
 
 // The test has judged the visits so far, or only the latest after a discovery. If they were even,

@@ -30,18 +30,62 @@ test "the step waits for every known bin" {
   tuner.force([0, 0, 1, 1, 2])
   expect tuner.step() == 1.0 and not tuner.is_settled()
   tuner.force([2])
-  expect tuner.step() == 0.5 and tuner.is_settled()
+  expect tuner.step() == 0.5 and not tuner.is_settled()
   expect tuner.test_visits(each(0..3)) == 0
 }
 
 test "a discovery restarts the test, and keeps the step and the penalties" {
   var tuner = Tuner.new(0, eager)
   tuner.force([0, 0, 0])
-  expect tuner.is_settled() and tuner.test_visits(0) == 1
+  expect tuner.step() == 0.5 and tuner.test_visits(0) == 1
   tuner.force([1])
   expect not tuner.is_settled() and tuner.step() == 0.5
   expect tuner.test_visits(0) == 0 and tuner.test_visits(1) == 1
   expect tuner.visits(0) == 3 and tuner.penalty(0) == 2.5 and tuner.penalty(1) == 3.0
+}
+
+// Repeats the visits, and returns the step at which that settles.
+fn Tuner.settle(edit self, bins: [Bin]) -> F64 {
+  while not @is_settled() {
+    expect @proposals < 100_000
+    @force(bins)
+  }
+
+  @step()
+}
+
+test "settling waits for both the final step and the step that the longest tour needs" {
+  (final_step, stay, settled_step) = each(
+    (1.0, 1, 1.0 / 32.0),
+    (1.0 / 64.0, 1, 1.0 / 64.0),
+    (0.001, 1, 1.0 / 1024.0),
+    (1.0 / 64.0, 39, 1.0 / 512.0),
+    (1.0 / 64.0, 40, 1.0 / 1024.0),
+  )
+  var tuner = Tuner.new(0, Options { final_step })
+  tuner.add_bin(1)
+  expect tuner.settle(List.filled(stay, 0) + List.filled(stay, 1)) == settled_step
+  expect tuner.longest_tour() == stay + 1
+}
+
+test "a step that's exactly fine enough is settled, and a longer tour unsettles it at once" {
+  bins = List.filled_by(25, bin => bin)
+  var tuner = Tuner.new(0, eager)
+  for bin in bins { tuner.add_bin(bin) }
+  expect tuner.settle(bins) == 1.0 / 32.0
+  tuner.force(List.filled(32, 0))
+  expect tuner.longest_tour() == 32 and tuner.is_settled()
+  tuner.force([0])
+  expect tuner.longest_tour() == 33 and not tuner.is_settled()
+  expect tuner.settle(bins) == 1.0 / 64.0
+}
+
+test "a new bin unsettles tuning until the test passes again, however fine the step" {
+  var tuner = Tuner.new(0, Options { final_step: 0.001 })
+  expect tuner.settle([0]) == 1.0 / 1024.0
+  if each(true, false) { tuner.add_bin(1) } else { tuner.force([1]) }
+  expect not tuner.is_settled()
+  expect tuner.settle([0, 1]) == 1.0 / 2048.0
 }
 
 test "an unlikely move discovers its bin, and an impossible one doesn't" {

@@ -10,6 +10,7 @@ data Model {
   at: Int = 0,
   step: F64 = 1.0,
   has_passed: Bool = false,
+  tours: List<List<Color>> = [[]],  // The last one is under way.
 }
 
 fn Model.discover(edit self, color: Color) -> Int {
@@ -31,6 +32,7 @@ fn Model.propose(edit self, color: Color, random: F64, log_ratio: F64) -> Bool {
   @rows[@at].penalty += @step
   @rows[@at].visits += 1
   @rows[@at].test_visits += 1
+  @extend_tour()
   if @is_even() {
     @step /= 2.0
     for edit row in @rows { row.test_visits = 0 }
@@ -38,6 +40,18 @@ fn Model.propose(edit self, color: Color, random: F64, log_ratio: F64) -> Bool {
   }
 
   is_accepted
+}
+
+fn Model.extend_tour(edit self) {
+  last = @tours.size - 1
+  @tours[last].push(@rows[@at].color)
+  if @rows.all(row => @tours[last].has(row.color)) { @tours.push([]) }
+}
+
+fn Model.is_settled(self) -> Bool {
+  @has_passed
+    and @step <= @options.final_step
+    and @tours.all(tour => F64(tour.size) * @step / F64(@rows.size) <= 0.04)
 }
 
 fn Model.is_even(self) -> Bool {
@@ -57,8 +71,9 @@ table Ratio  | log: F64 {
   forced     | F64.infinity()
 }
 
-// A sweep proposes each known bin in turn, so that short runs pass the evenness test too.
-type Action = propose(Color, u8, Ratio) | add_bin(Color) | sweep(u8)
+// A sweep proposes each known bin in turn, so that short runs pass the evenness test too. It's
+// repeated, so that they settle.
+type Action = propose(Color, u8, Ratio) | add_bin(Color) | sweep(u8, u8)
 type Few = Int where 0 <= it <= 3
 
 fn propose_to_both(
@@ -79,8 +94,8 @@ test "the tuner agrees with the model" (actions: List<Action>, percent: Percent,
   for action in actions {
     match action {
       :propose(color, draw, ratio) => propose_to_both(edit tuner, edit model, color, draw, ratio)
-      :sweep(draw) => for color in tuner.bins() {
-        propose_to_both(edit tuner, edit model, color, draw, :level)
+      :sweep(draw, repeats) => for _ in 0..=repeats {
+        for color in tuner.bins() { propose_to_both(edit tuner, edit model, color, draw, :level) }
       }
       :add_bin(color) => {
         tuner.add_bin(color)
@@ -89,7 +104,8 @@ test "the tuner agrees with the model" (actions: List<Action>, percent: Percent,
     }
 
     expect tuner.current() == model.rows[model.at].color and tuner.step() == model.step
-    expect tuner.is_settled() == (model.has_passed and model.step <= 0.25)
+    expect tuner.is_settled() == model.is_settled()
+    expect tuner.longest_tour() == model.tours.map(tour => tour.size).max()
     expect tuner.bins() == model.rows.map(row => row.color)
     for row in model.rows {
       expect tuner.penalty(row.color) == row.penalty

@@ -1,0 +1,56 @@
+// Measures how seldom the walk reaches its bins, which are numbered from 0. A tour lasts until
+// every known bin has had a visit, and then the next one begins.
+
+must only panic explicitly
+
+pub type Tours {
+  // The most visits that any tour has taken, including the one that's under way.
+  pub readonly longest: Size,
+  length: Size,            // The visits in this tour so far.
+  is_missing: List<Bool>,  // For each bin, whether this tour has yet to visit it.
+  missing_count: Size,
+  // For each bin, the visits to others since it was last visited, or else since it was added.
+  pub readonly waits: ProofOnly<List<Int>>,
+}
+  claim @missing_count == @is_missing.count(is_missing => is_missing) and @missing_count > 0
+  claim @length <= @longest and @waits.size == @is_missing.size
+  claim every bin, wait in @waits {
+    0 <= wait <= @length + if @is_missing[bin] { @longest } else { 0 }
+  }
+
+// It starts with one bin, since a walk is always somewhere.
+pub fn Tours.new() -> Tours {
+  claim result.waits == [0] and result.longest == 0
+
+  Tours { longest: 0, is_missing: [true], missing_count: 1, length: 0, waits: proof_only([0]) }
+}
+
+// The tour that's under way has to visit the new bin too.
+pub fn Tours.add_bin(edit self) {
+  claim @waits == old @waits + [0] and @longest == old @longest
+
+  @is_missing.push(true)
+  @missing_count += 1
+  @waits = proof_only(@waits + [0])
+}
+
+// This takes constant time, amortized, since a tour has at least one visit for each bin.
+pub fn Tours.add_visit(edit self, bin: Size) {
+  require bin < @is_missing.size
+
+  claim @waits == (old @waits).map(wait => wait + 1).with_item_at(bin, 0)
+  claim old @longest <= @longest <= old @longest + 1
+
+  @length += 1
+  @longest = max(@longest, @length)
+  @waits = proof_only(@waits.map(wait => wait + 1).with_item_at(bin, 0))
+  if not @is_missing[bin] { return }
+
+  @is_missing[bin] = false
+  @missing_count -= 1
+  if @missing_count == 0 {
+    @is_missing.fill(true)
+    @missing_count = @is_missing.size
+    @length = 0
+  }
+}
