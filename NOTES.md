@@ -1,9 +1,7 @@
 # Notes
 
 ## Open questions
-- **What is "even enough"?** SPEC.md doesn't say. Here each known bin needs 80% of the mean visits since the test began, and at least 100 visits. Both are options. It also needs 1 / step visits, which the textbook test doesn't ask for. Without that, a walk that idles in ordinary bins passes again and again, and has no step left when it finds a rare one.
-- **Should a new bin also bring back a larger step?** SPEC.md restarts only the test, so the step stays as it is. A bin that's found late is therefore slow to tune.
-- **What does the final run do with a bin that tuning never saw?** It may enter it, with the weight of the commonest bin. A larger guess could trap the walk there, and refusing the move would bias the run.
+None.
 
 ## Rules that must always hold
 1. Every proposal adds exactly one visit, and a refused move counts for the bin that I stayed in.
@@ -13,3 +11,8 @@
 5. My frozen weights never change.
 6. A proposal with a bad number is reported, and changes nothing.
 7. The estimates say how common each bin naturally is, and not how often the biased walk went there.
+8. Tuning isn't settled while its step is still too coarse for how seldom my walk reaches some known bin. README.md gives the rule.
+9. It's never settled above the final step that I asked for, or before the evenness test has passed since the last discovery.
+
+## Other rules
+- In a final run, I may enter a bin that tuning never saw, and it has the commonest bin's weight.

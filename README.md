@@ -37,10 +37,10 @@ demo/main.stet sets a tuned walk beside a plain one and the exact answers. Build
 | `Tuner.new(start, options)` | Starts tuning a walk that's in the bin `start`. You can leave out `options`. |
 | `tuner.propose(to, random, log_ratio)` | Returns whether to make a move, and penalizes the bin that the walk ends up in. It fails with `InvalidProposal` if `random` isn't from 0 to 1, or `log_ratio` is NaN. |
 | `tuner.add_bin(bin)` | Makes a bin known in advance, so that tuning waits for it. |
-| `tuner.is_settled()` | Says whether the step is down to `final_step`, and the evenness test has passed since the last discovery. |
+| `tuner.is_settled()` | Says whether you can stop tuning, by [the rule below](#when-tuning-is-settled). |
 | `tuner.estimates()` | Maps each visited bin to its natural `share`, and its `log_share` for when that's too small for a float. |
 | `tuner.freeze()` | Returns `Weights` for a final run. |
-| `tuner.step()`, `proposals`, `current()`, `bins()`, `visits(bin)`, `test_visits(bin)`, `penalty(bin)` | Show how tuning is going. |
+| `tuner.step()`, `longest_tour()`, `proposals`, `current()`, `bins()`, `visits(bin)`, `test_visits(bin)`, `penalty(bin)` | Show how tuning is going. |
 | `FinalRun.new(weights, start)` | Starts a run under frozen weights. It has `propose`, `estimates`, `proposals`, `current` and `visits` too. |
 | `weights.sample_weight(bin)` | Gives each visit's weight in an unbiased mean of anything else that you measure. |
 | `weights.accepts(from, to, random, log_ratio)` | Decides a move, and records nothing. |
@@ -59,11 +59,34 @@ The step starts at 1, and halves whenever every known bin has had enough visits 
 |-|-|-|
 | `evenness_percent` | 80 | Each bin needs this percentage of the mean visits. |
 | `min_visits` | 100 | Each bin also needs this many visits, or 1 / step if that's more. |
-| `final_step` | 1e-4 | The step at which tuning is settled. |
-
-So settling takes about 1 / `final_step` proposals for each bin, or more, and the textbook's 1e-8 is seldom worth it. For the demo's 60 coins, the tuner's own estimate of all heads is typically off by 20% at 1e-4, and by 2% at 1e-6. A longer final run corrects what's left.
+| `final_step` | 1e-4 | Tuning is never settled above this step. |
 
 A proposal takes constant time, amortized. We measured about 30 ns with a thousand bins, and 350 ns with a million.
+
+## When tuning is settled
+A *tour* lasts until every known bin has had a visit, and then the next one begins. `longest_tour()` is the most proposals that any tour has taken, including the one that's under way.
+
+**Tuning is settled when the evenness test has passed since the last discovery, and**
+
+    step <= min(final_step, known bins / (25 * longest tour))
+
+While a bin waits for a visit, the others' penalties grow and its estimate falls. The second limit means that even the longest tour would add only 0.04 to the mean penalty. If you go on tuning, a discovery or a longer tour can unsettle it again.
+
+### What it costs
+Settling takes at least about 1 / `final_step` proposals for each bin, so the textbook's 1e-8 is seldom worth it. It takes about 25 to 100 times the longest tour, if that's more. For a bin that comes up once in N fresh draws, that's about 100 N to 1,000 N.
+
+| Walk, with default options | Proposals that we measured |
+|-|-|
+| The demo's 60 coins | about 3 million |
+| Two bins, one of them 1 in 10,000 | 6 to 11 million |
+| Two bins, one of them 1 in 100,000 | 47 to 105 million |
+| Four bins, one of them 1 in 100,000 | 13 to 44 million |
+
+### Where it can still mislead
+- **It can't wait for a bin that was never proposed or declared.** A walk that knows only one bin settles after about 17,000 proposals, probably before it has met a 1 in 100,000 case.
+- **It sees only bins.** If a bin has a part that the walk hasn't got to yet, or seldom leaves, the tours can be short while the estimates are wrong.
+- **It judges by the walk so far.** If you change your generator, start a new tuner. Frequent forced moves shorten the tours, and bias the estimates too. And one long stall is never forgotten, so it makes settling slower than the rest of the walk needs.
+- **The estimates are still random.** The worst of them is typically off by about 15%, and an unlucky run can be off by a factor of 2. For more accuracy, use a longer final run or a smaller `final_step`. At 1e-6, the estimate of 60 heads is typically off by 2%.
 
 ## What's proved
 For calls that return, and with Int as the type of bin:
@@ -72,7 +95,9 @@ For calls that return, and with Int as the type of bin:
 - Tuning adds one step to that bin's penalty, and leaves the others alone.
 - A proposal halves the step if all known bins then meet the evenness test, and otherwise leaves it alone. The step is never less than 1 / (proposals + 1).
 - Discovering a bin restarts the test, and keeps the step, the penalties and the total visits.
+- Tuning is settled exactly when the rule above holds for the tuner's `longest_tour()`, which never falls. So it's never settled above `final_step`, or before the evenness test has passed since the last discovery.
+- It's never settled while a known bin has been waiting for a visit for more than 0.08 × known bins / step proposals.
 - A final run never changes its weights. The compiler also stops callers from editing a `Weights`, which shares nothing with its tuner.
 - A move with a `log_ratio` of minus infinity is never accepted.
 
-These are only tested: the chance of accepting a move, the values that `freeze` gives, the accuracy of the estimates, that a final run is even and unbiased, and other types of bin. The tests use a plain model of the tuner, and problems whose exact answers are known. Overflow of the counters is checked at run time.
+These are only tested: the chance of accepting a move, the values that `freeze` gives, the exact value of `longest_tour()`, that tuning does settle, the accuracy of the estimates when it has, that a final run is even and unbiased, and other types of bin. The tests use a plain model of the tuner, and problems whose exact answers are known. The longest walks are in test/long_walks.stet, which `stet test --scripts` runs. Overflow of the counters is checked at run time.
