@@ -32,9 +32,21 @@ pub fn is_possible(log_ratio: F64) -> Bool { log_ratio > -F64.infinity() }
 pub fn accepts(log_bias: F64, log_ratio: F64, random: F64) -> Bool {
   // No weight takes the walk where the user's model says that it can't go.
   claim if log_ratio == -F64.infinity() { not result }
+
+  // Nor does any weight stop a move that the user forces.
+  claim if log_ratio == F64.infinity() { result }
   claim if log_bias >= 0.0 and log_ratio >= 0.0 { result }
 
+  // Any other move has a chance of e to the sum of the logs, or is certain if that's 1 or more.
+  claim if log_ratio.is_finite() {
+    result == (log_bias + log_ratio >= 0.0 or random < (log_bias + log_ratio).exp())
+  }
+
   if not is_possible(log_ratio) { return false }
+
+  // The difference of two saved weights can overflow, and opposite infinities would add up to NaN.
+  if log_ratio == F64.infinity() { return true }
+
   log_chance = log_bias + log_ratio
   log_chance >= 0.0 or random < log_chance.exp()
 }

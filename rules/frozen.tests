@@ -23,3 +23,10 @@ test "saved weights have to be finite" {
   bad = each(F64.nan(), F64.infinity(), -F64.infinity())
   expect Weights.new(Map.of_pairs([(0, 0.0), (1, bad)])) fails WeightNotFinite {}
 }
+
+test "an infinite log ratio overrules weights whose difference overflows" {
+  weights = Weights.new(Map.of_pairs([(0, F64.max_value()), (1, -F64.max_value())]))
+  (from, to) = each((0, 1), (1, 0))
+  expect weights.accepts(from, to, 0.5, F64.infinity())
+  expect not weights.accepts(from, to, 0.5, -F64.infinity())
+}
