@@ -19,6 +19,7 @@ pub type FinalRun<Bin: Key + Copy + Owned> {
 // Starts a run for a walk that's in the bin `start`.
 pub fn FinalRun.new(weights: Weights<Bin>, start: Bin) -> FinalRun<Bin> {
   claim identical(result.weights, weights) and result.current() == start and result.proposals == 0
+  claim every bin: Bin { result.visits(bin) == 0 }
 
   FinalRun { weights, proposals: 0, bin: start, counts: Map() }
 }
@@ -27,6 +28,8 @@ pub fn FinalRun.new(weights: Weights<Bin>, start: Bin) -> FinalRun<Bin> {
 pub fn FinalRun.propose(edit self, to: Bin, random: F64, log_ratio: F64 = 0.0) -> Bool
     fails InvalidProposal {
   spec before = old self
+  spec weight_from = before.weights.log_weight(before.current())
+  spec weight_to = before.weights.log_weight(to)
 
   claim succeeds == acceptance.is_valid(random, log_ratio)
   claim if succeeds { @proposals == before.proposals + 1 } else { identical(self, before) }
@@ -38,7 +41,16 @@ pub fn FinalRun.propose(edit self, to: Bin, random: F64, log_ratio: F64 = 0.0) -
     every bin: Bin { @visits(bin) == before.visits(bin) + Int(bin == @current()) }
   }
 
+  // The frozen weights decide, whatever the run has visited so far.
+  claim if succeeds {
+    result == acceptance.accepts(weight_to - weight_from, log_ratio, random)
+  }
+
   claim if succeeds and log_ratio == -F64.infinity() { not result }
+  claim if succeeds and log_ratio == F64.infinity() { result }
+
+  // They never keep the walk from a bin that's at least as rare as the one that it's in.
+  claim if succeeds and weight_to >= weight_from and log_ratio >= 0.0 { result }
 
   is_accepted = @weights.accepts(@bin, to, random, log_ratio)
   if is_accepted { @bin = to }

@@ -5,6 +5,7 @@ must only panic explicitly
 import ./acceptance
 
 pub type Weights<Bin: Key + Copy + Owned> { pub readonly log_weights: Map<Bin, F64> }
+  claim every _, log_weight in @log_weights { log_weight.is_finite() }
 
 pub data WeightNotFinite {}
 
@@ -23,14 +24,28 @@ pub fn Weights.new(take log_weights: Map<Bin, F64>) -> Weights<Bin> fails Weight
 
 // The log of how much each state in a bin is favored. An unknown bin gets 0, like the commonest
 // one, since a larger guess could trap the walk there.
-pub fn Weights.log_weight(self, bin: Bin) -> F64 { @log_weights.get(bin) else 0.0 }
+pub fn Weights.log_weight(self, bin: Bin) -> F64 {
+  claim identical(result, if @log_weights.has(bin) { @log_weights[bin] } else { 0.0 })
+  claim result.is_finite()
+
+  @log_weights.get(bin) else 0.0
+}
 
 // What a visit to a bin should count for in a weighted mean, so that the bias cancels out.
-pub fn Weights.sample_weight(self, bin: Bin) -> F64 { (-@log_weight(bin)).exp() }
+pub fn Weights.sample_weight(self, bin: Bin) -> F64 {
+  claim identical(result, (-@log_weight(bin)).exp())
+
+  (-@log_weight(bin)).exp()
+}
 
 // Decides a move as `Tuner.propose` does, but records nothing, so many walks can share the weights.
 pub fn Weights.accepts(self, from: Bin, to: Bin, random: F64, log_ratio: F64 = 0.0) -> Bool
     fails acceptance.InvalidProposal {
+  claim succeeds == acceptance.is_valid(random, log_ratio)
+  claim if succeeds {
+    result == acceptance.accepts(@log_weight(to) - @log_weight(from), log_ratio, random)
+  }
+
   acceptance.validate(random, log_ratio)
   acceptance.accepts(@log_weight(to) - @log_weight(from), log_ratio, random)
 }
