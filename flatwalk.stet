@@ -52,6 +52,9 @@ pub type Tuner<Bin: Key + Copy + Owned> {
 }
   claim @histogram.counts.size == @tallies.size and @position < @tallies.size
   claim @tours.waits.size == @tallies.size
+  claim every position in 0..@tallies.size {
+    @tours.under_way.has(position) or @has_gone_unvisited(position, @tours.under_way.size)
+  }
   claim @proposals == @tallies.values().sum(tally => tally.visits)
   // However long the walk idles, the step is never less than 1 / (proposals + 1).
   claim 1 <= @inverse_step <= 1 + @proposals - @histogram.counts.sum()
@@ -60,6 +63,7 @@ pub type Tuner<Bin: Key + Copy + Owned> {
 pub fn Tuner.new(start: Bin, options: Options = Options {}) -> Tuner<Bin> {
   claim result.current() == start and result.proposals == 0 and result.inverse_step == 1
   claim not result.has_passed_since_discovery
+  claim result.longest_tour() == 0 and result.tours.under_way == [] and result.tours.waits == [0]
 
   var tallies = Map<Bin, Tally>()
   tallies[start] = Tally { penalty: 0.0, visits: 0 }
@@ -104,9 +108,21 @@ pub fn Tuner.propose(edit self, to: Bin, random: F64, log_ratio: F64 = 0.0) -> B
   claim if succeeds { @has_tested_visit(before, discovers) }
   claim if succeeds { @has_waited_one_more_than(before) }
   claim if succeeds {
+    @tours.has_extended_tour(before.tours, @position, @bins().size)
+      and @longest_tour() == @tours.longest
+  }
+
+  claim if succeeds {
     @has_passed_since_discovery
       == (@inverse_step > before.inverse_step
         or (before.has_passed_since_discovery and not discovers))
+  }
+
+  // The longest tour delays settling, so it only grows while a bin goes unvisited for that long.
+  claim if @longest_tour() > before.longest_tour() {
+    any position in 0..before.tallies.size {
+      before.has_gone_unvisited(position, @longest_tour() - 1)
+    }
   }
 
   claim if succeeds and @inverse_step == before.inverse_step {
@@ -151,7 +167,7 @@ pub fn Tuner.add_bin(edit self, bin: Bin) {
   }
 
   claim @inverse_step == before.inverse_step and @current() == before.current()
-  claim @longest_tour() == before.longest_tour()
+  claim @longest_tour() == before.longest_tour() and @tours.under_way == before.tours.under_way
   claim every other: Bin {
     @visits(other) == before.visits(other)
       and identical(@penalty_or_guess(other), before.penalty_or_guess(other))
@@ -286,6 +302,11 @@ spec fn Tuner.has_waited_one_more_than(self, before: Tuner<Bin>) -> Bool {
   every position, wait in @tours.waits {
     wait == if position == @position { 0 } else { (before.tours.waits.get(position) else 0) + 1 }
   }
+}
+
+// The bin had no visit in the last `proposals` proposals.
+spec fn Tuner.has_gone_unvisited(self, position: Int, proposals: Int) -> Bool {
+  @tours.waits[position] >= proposals or @tallies.values()[position].visits == 0
 }
 
 // The step is at most known bins / (25 * the longest tour).

@@ -9,10 +9,16 @@ pub type Tours {
   length: Size,            // The visits in this tour so far.
   is_missing: List<Bool>,  // For each bin, whether this tour has yet to visit it.
   missing_count: Size,
+  // The bin of each visit in the tour that's under way.
+  pub readonly under_way: ProofOnly<List<Size>>,
   // For each bin, the visits to others since it was last visited, or else since it was added.
   pub readonly waits: ProofOnly<List<Int>>,
 }
   claim @missing_count == @is_missing.count(is_missing => is_missing) and @missing_count > 0
+  claim @length == @under_way.size
+  claim every bin, is_missing in @is_missing { is_missing == not @under_way.has(bin) }
+  claim every bin in @under_way { bin < @is_missing.size }
+  claim any bin in 0..@is_missing.size { not @under_way.has(bin) }
   claim @length <= @longest and @waits.size == @is_missing.size
   claim every bin, wait in @waits {
     0 <= wait <= @length + if @is_missing[bin] { @longest } else { 0 }
@@ -20,14 +26,21 @@ pub type Tours {
 
 // It starts with one bin, since a walk is always somewhere.
 pub fn Tours.new() -> Tours {
-  claim result.waits == [0] and result.longest == 0
+  claim result.waits == [0] and result.longest == 0 and result.under_way == []
 
-  Tours { longest: 0, is_missing: [true], missing_count: 1, length: 0, waits: proof_only([0]) }
+  Tours {
+    longest: 0,
+    is_missing: [true],
+    missing_count: 1,
+    length: 0,
+    under_way: proof_only([]),
+    waits: proof_only([0]),
+  }
 }
 
 // The tour that's under way has to visit the new bin too.
 pub fn Tours.add_bin(edit self) {
-  claim @waits == old @waits + [0] and @longest == old @longest
+  claim @waits == old @waits + [0] and @longest == old @longest and @under_way == old @under_way
 
   @is_missing.push(true)
   @missing_count += 1
@@ -40,8 +53,10 @@ pub fn Tours.add_visit(edit self, bin: Size) {
 
   claim @waits == (old @waits).map(wait => wait + 1).with_item_at(bin, 0)
   claim old @longest <= @longest <= old @longest + 1
+  claim @has_extended_tour(old self, bin, @waits.size)
 
   @length += 1
+  @under_way = proof_only(@under_way + [bin])
   @longest = max(@longest, @length)
   @waits = proof_only(@waits.map(wait => wait + 1).with_item_at(bin, 0))
   if not @is_missing[bin] { return }
@@ -52,5 +67,14 @@ pub fn Tours.add_visit(edit self, bin: Size) {
     @is_missing.fill(true)
     @missing_count = @is_missing.size
     @length = 0
+    @under_way = proof_only([])
   }
+}
+
+// The visit has joined the tour that was under way, and has ended it if that has now been to every
+// bin. The longest tour has changed only if this one is longer.
+pub spec fn Tours.has_extended_tour(self, before: Tours, bin: Size, bin_count: Int) -> Bool {
+  tour = before.under_way + [bin]
+  is_complete = every other in 0..bin_count { tour.has(other) }
+  @longest == max(before.longest, tour.size) and @under_way == if is_complete { [] } else { tour }
 }
