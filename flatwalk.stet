@@ -39,6 +39,8 @@ const tours_per_unit_penalty = 25
 
 // Up to a constant, a bin's penalty tends to the log of how common it naturally is.
 type Tally { penalty: F64, visits: Size }
+  // It stays finite, since a step is lost to rounding long before this.
+  claim 0.0 <= @penalty <= 1e20
 
 pub type Tuner<Bin: Key + Copy + Owned> {
   pub readonly options: Options,
@@ -194,6 +196,7 @@ fn Tuner.find_or_discover(edit self, bin: Bin) -> Size {
 fn Tuner.visit_current(edit self) {
   step = @step()
   edit tally = @tallies.value_at(@position)
+  proof step_keeps_penalty_in_range(tally.penalty, step)
   tally.penalty += step
   tally.visits += 1
   @histogram.add_visit(@position)
@@ -250,8 +253,49 @@ pub fn Tuner.estimates(self) -> Map<Bin, Estimate> {
 // Returns weights for a final run, which further tuning doesn't affect. The commonest bin has a log
 // weight of 0, and rarer ones have more.
 pub fn Tuner.freeze(self) -> Weights<Bin> {
+  claim never panics
+  claim result.log_weights.keys() == @bins()
+
+  // Each log weight is how far the bin's penalty is below the largest.
+  claim any _, commonest in @tallies {
+    every bin, tally in @tallies {
+      tally.penalty <= commonest.penalty
+        and result.log_weight(bin) == commonest.penalty - tally.penalty
+    }
+  }
+
+  // No bin is favored over a rarer one.
+  claim every bin, tally in @tallies {
+    every other, other_tally in @tallies {
+      if tally.penalty <= other_tally.penalty { result.log_weight(bin) >= result.log_weight(other) }
+    }
+  }
+
+  // A bin that tuning never saw can't trap the walk, since it's level with the least favored one.
+  claim any bin, _ in @tallies { result.log_weight(bin) == 0.0 }
+  claim every bin: Bin {
+    if @tallies.has(bin) { result.log_weight(bin) >= 0.0 } else { result.log_weight(bin) == 0.0 }
+  }
+
   largest = @tallies.map((_, tally) => tally.penalty).max() else panic("a tuner always has a bin")
-  log_weights = Map.of_pairs(@tallies.map((bin, tally) => (bin, largest - tally.penalty)))
+  log_weights = Map.of(@tallies.entry_list(), entry => (entry.key, largest - entry.value.penalty))
+  prove 0.0 <= largest <= 1e20
+  prove every _, tally in @tallies { tally.penalty <= largest }
+  prove any _, tally in @tallies { identical(tally.penalty, largest) }
+  prove log_weights.size == @tallies.size
+  prove every bin, tally in @tallies {
+    identical(log_weights.get(bin), some(largest - tally.penalty))
+  }
+
+  prove every _, log_weight in log_weights { log_weight.is_finite() }
+  prove every bin, tally in @tallies {
+    every other, other_tally in @tallies {
+      if tally.penalty <= other_tally.penalty { log_weights[bin] >= log_weights[other] >= 0.0 }
+    }
+  } by {
+    subtracting_reverses_order(largest, tally.penalty, other_tally.penalty)
+  }
+
   Weights.new(log_weights) catch _ { panic("a penalty is finite, as each visit adds at most 1") }
 }
 
@@ -328,4 +372,16 @@ spec fn Tuner.has_tested_visit(self, before: Tuner<Bin>, discovers: Bool) -> Boo
   } else {
     @inverse_step == before.inverse_step and @histogram.counts == judged
   }
+}
+
+// These facts about rounding are much quicker to prove by themselves.
+
+proof fn step_keeps_penalty_in_range(penalty: F64, step: F64) {
+  require 0.0 <= penalty <= 1e20, 0.0 < step <= 1.0
+
+  claim 0.0 <= penalty + step <= 1e20
+}
+
+proof fn subtracting_reverses_order(largest: F64, low: F64, high: F64) {
+  claim if 0.0 <= low <= high <= largest <= 1e20 { largest - low >= largest - high >= 0.0 }
 }
