@@ -14,6 +14,7 @@ pub type FinalRun<Bin: Key + Copy + Owned> {
   counts: Map<Bin, Size>,
 }
   claim @proposals == @counts.values().sum()
+  claim every _, count in @counts { count > 0 }
   claim every pub method { identical(@weights, old @weights) }
 
 // Starts a run for a walk that's in the bin `start`.
@@ -67,5 +68,13 @@ pub fn FinalRun.visits(self, bin: Bin) -> Size { @counts.get(bin) else 0 }
 
 // How common each bin naturally is, judging by this run alone. A bin with no visits is left out.
 pub fn FinalRun.estimates(self) -> Map<Bin, Estimate> {
+  claim every bin: Bin { result.has(bin) == (@visits(bin) > 0) }
+
+  // Each share is in proportion to the bin's visits divided by its weight.
+  claim shares.are_from_logs(
+    result.values(),
+    result.keys().map(bin => F64(@visits(bin)).ln() - @weights.log_weight(bin)),
+  )
+
   shares.from_logs(@counts.map((bin, count) => (bin, F64(count).ln() - @weights.log_weight(bin))))
 }

@@ -246,8 +246,17 @@ pub fn Tuner.longest_tour(self) -> Size { @tours.longest }
 // How common each visited bin naturally is. These are rough until tuning is settled. A bin with no
 // visits is left out, since its penalty is still a guess.
 pub fn Tuner.estimates(self) -> Map<Bin, Estimate> {
+  claim every bin: Bin { result.has(bin) == (@visits(bin) > 0) }
+  claim shares.are_from_logs(result.values(), result.keys().map(bin => @penalty_or_guess(bin)))
+
   visited = @tallies.filter((_, tally) => tally.visits > 0)
-  shares.from_logs(visited.map((bin, tally) => (bin, tally.penalty)))
+  logs = visited.map((bin, tally) => (bin, tally.penalty))
+  spec bins = logs.map(pair => pair.0)
+  prove every bin, tally in visited { identical(@tallies.get(bin), some(tally)) }
+  prove bins == visited.keys()
+  prove every bin: Bin { bins.has(bin) == (@visits(bin) > 0) }
+  prove identical(logs.map(pair => pair.1), bins.map(bin => @penalty_or_guess(bin)))
+  shares.from_logs(logs)
 }
 
 // Returns weights for a final run, which further tuning doesn't affect. The commonest bin has a log
