@@ -1,5 +1,5 @@
-// Compares the tuner with a slow, plain version that shares none of its code.
-import flatwalk { Options, Percent, Tuner }
+// Compares the tuner and the final run with slow, plain versions that share none of their code.
+import flatwalk { Estimate, FinalRun, Options, Percent, Tuner, Weights }
 
 type Color = red | green | blue | white
 data Row { color: Color, penalty: F64, visits: Int = 0, test_visits: Int = 0 }
@@ -63,6 +63,87 @@ fn Model.is_even(self) -> Bool {
   })
 }
 
+// A bin is favored by as much as any other is more penalized.
+fn log_weight(rows: [Row], color: Color) -> F64 {
+  own = rows.first_where(row => row.color == color) else return 0.0
+  var most = 0.0
+  for row in rows { most = max(most, row.penalty - own.penalty) }
+  most
+}
+
+data ModelRun { frozen_rows: List<Row>, at: Color, path: List<Color> = [] }
+
+fn ModelRun.propose(edit self, color: Color, random: F64, log_ratio: F64) -> Bool {
+  log_bias = log_weight(@frozen_rows, color) - log_weight(@frozen_rows, @at)
+  is_accepted = random < (log_bias + log_ratio).exp()
+  if is_accepted { @at = color }
+  @path.push(@at)
+  is_accepted
+}
+
+// A bin's natural share is in proportion to count * e^exponent.
+data Amount { color: Color, count: Int, exponent: F64 }
+
+// The model rounds differently, and loses a number that's almost too small for a float.
+fn is_close(actual: F64, expected: F64) -> Bool {
+  (actual - expected).abs() <= 1e-11 * expected + 1e-300
+}
+
+fn expect_estimates(estimates: Map<Color, Estimate>, amounts: [Amount]) {
+  expect Set.of(estimates.keys()) == Set.of(amounts.map(amount => amount.color))
+  for own in amounts {
+    var total = 0.0
+    for other in amounts {
+      total += F64(other.count) * (other.exponent - own.exponent).exp()
+    }
+
+    share = F64(own.count) / total
+    expect is_close(estimates[own.color].share, share)
+    expect is_close(estimates[own.color].log_share.exp(), share)
+  }
+}
+
+fn expect_weights(weights: Weights<Color>, rows: [Row]) {
+  expect weights.log_weights == Map.of(rows, row => (row.color, log_weight(rows, row.color)))
+  for color in Color.all {
+    expect is_close(weights.sample_weight(color), 1.0 / log_weight(rows, color).exp())
+  }
+}
+
+fn expect_tuner(tuner: Tuner<Color>, model: Model) {
+  expect tuner.current() == model.rows[model.at].color and tuner.step() == model.step
+  expect tuner.is_settled() == model.is_settled()
+  expect tuner.longest_tour() == model.tours.map(tour => tour.size).max()
+  expect tuner.bins() == model.rows.map(row => row.color)
+  for row in model.rows {
+    expect tuner.penalty(row.color) == row.penalty
+    expect tuner.visits(row.color) == row.visits
+    expect tuner.test_visits(row.color) == row.test_visits
+  }
+
+  for color in Color.all.filter(color => not tuner.bins().has(color)) {
+    expect tuner.penalty(color) is none
+    expect tuner.visits(color) == 0 and tuner.test_visits(color) == 0
+  }
+
+  visited = model.rows.filter(row => row.visits > 0)
+  amounts = visited.map(row => Amount { color: row.color, count: 1, exponent: row.penalty })
+  expect_estimates(tuner.estimates(), amounts)
+  expect_weights(tuner.freeze(), model.rows)
+}
+
+fn expect_run(run: FinalRun<Color>, model: ModelRun) {
+  expect run.current() == model.at and run.proposals == model.path.size
+  amounts = Color.all.map(color => {
+    count = model.path.count(visited => visited == color)
+    Amount { color, count, exponent: -log_weight(model.frozen_rows, color) }
+  })
+
+  for amount in amounts { expect run.visits(amount.color) == amount.count }
+  expect_estimates(run.estimates(), amounts.filter(amount => amount.count > 0))
+  expect_weights(run.weights, model.frozen_rows)
+}
+
 table Ratio  | log: F64 {
   impossible | -F64.infinity()
   unlikely   | -1.5
@@ -72,8 +153,14 @@ table Ratio  | log: F64 {
 }
 
 // A sweep proposes each known bin in turn, so that short runs pass the evenness test too. It's
-// repeated, so that they settle.
-type Action = propose(Color, u8, Ratio) | add_bin(Color) | sweep(u8, u8)
+// repeated, so that they settle. Tuning goes on beside the final run, and mustn't affect it.
+type Action =
+  | propose(Color, u8, Ratio)
+  | add_bin(Color)
+  | sweep(u8, u8)
+  | start_run(Color)
+  | propose_in_run(List<(Color, u8, Ratio)>)
+
 type Few = Int where 0 <= it <= 3
 
 fn propose_to_both(
@@ -87,10 +174,16 @@ fn propose_to_both(
   expect tuner.propose(color, random, ratio.log) == model.propose(color, random, ratio.log)
 }
 
-test "the tuner agrees with the model" (actions: List<Action>, percent: Percent, min_visits: Few) {
+test "the tuner and its final runs agree with the model" (
+  actions: List<Action>,
+  percent: Percent,
+  min_visits: Few,
+) {
   options = Options { evenness_percent: percent, min_visits, final_step: 0.25 }
   var tuner = Tuner.new(Color.red, options)
   var model = Model { options, rows: [Row { color: :red, penalty: 0.0 }] }
+  var run = FinalRun.new(tuner.freeze(), Color.red)
+  var model_run = ModelRun { frozen_rows: model.rows, at: :red }
   for action in actions {
     match action {
       :propose(color, draw, ratio) => propose_to_both(edit tuner, edit model, color, draw, ratio)
@@ -101,16 +194,17 @@ test "the tuner agrees with the model" (actions: List<Action>, percent: Percent,
         tuner.add_bin(color)
         _ = model.discover(color)
       }
+      :start_run(color) => {
+        run = FinalRun.new(tuner.freeze(), color)
+        model_run = ModelRun { frozen_rows: model.rows, at: color }
+      }
+      :propose_in_run(moves) => for (color, draw, ratio) in moves {
+        random = F64(draw) / 256.0
+        expect run.propose(color, random, ratio.log) == model_run.propose(color, random, ratio.log)
+      }
     }
 
-    expect tuner.current() == model.rows[model.at].color and tuner.step() == model.step
-    expect tuner.is_settled() == model.is_settled()
-    expect tuner.longest_tour() == model.tours.map(tour => tour.size).max()
-    expect tuner.bins() == model.rows.map(row => row.color)
-    for row in model.rows {
-      expect tuner.penalty(row.color) == row.penalty
-      expect tuner.visits(row.color) == row.visits
-      expect tuner.test_visits(row.color) == row.test_visits
-    }
+    expect_tuner(tuner, model)
+    expect_run(run, model_run)
   }
 }
