@@ -64,7 +64,8 @@ pub type Tuner<Bin: Key + Copy + Owned> {
 // Starts tuning a walk that's in the bin `start`, with a step of 1.
 pub fn Tuner.new(start: Bin, options: Options = Options {}) -> Tuner<Bin> {
   claim result.current() == start and result.proposals == 0 and result.inverse_step == 1
-  claim not result.has_passed_since_discovery
+  claim identical(result.options, options) and not result.has_passed_since_discovery
+  claim result.bins() == [start] and result.visits(start) == 0 and result.test_visits(start) == 0
   claim result.longest_tour() == 0 and result.tours.under_way == [] and result.tours.waits == [0]
 
   var tallies = Map<Bin, Tally>()
@@ -168,6 +169,7 @@ pub fn Tuner.add_bin(edit self, bin: Bin) {
       and every other: Bin { @test_visits(other) == 0 }
   }
 
+  claim identical(@options, before.options) and @proposals == before.proposals
   claim @inverse_step == before.inverse_step and @current() == before.current()
   claim @longest_tour() == before.longest_tour() and @tours.under_way == before.tours.under_way
   claim every other: Bin {

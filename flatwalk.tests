@@ -4,6 +4,9 @@ fn Tuner.force(edit self, bins: [Bin]) {
   for bin in bins { _ = @propose(bin, 0.5, F64.infinity()) }
 }
 
+// README.md gives these defaults.
+expect Options {} == Options { evenness_percent: 80, min_visits: 100, final_step: 1e-4 }
+
 test "a refused move counts for the bin that it stayed in" {
   var tuner = Tuner<Text>.new("common")
   expect tuner.propose("common", 0.99)
@@ -123,6 +126,19 @@ test "frozen weights favor the less penalized bins, and ignore further tuning" {
   tuner.force([1, 1, 1, 1, 2])
   expect weights.log_weights == Map.of_pairs([(0, 0.0), (1, 2.0)])
   expect tuner.freeze().log_weights == Map.of_pairs([(0, 3.0), (1, 1.0), (2, 0.0)])
+}
+
+data Shape { kind: Text, depth: Int }
+
+test "a record can be a bin" {
+  shallow = Shape { kind: "tree", depth: 1 }
+  deep = Shape { kind: "tree", depth: 2 }
+  var tuner = Tuner.new(shallow)
+  tuner.force([deep, shallow, shallow])
+  var run = FinalRun.new(tuner.freeze(), deep)
+  expect not run.propose(shallow, 0.37)
+  expect run.propose(shallow, 0.36)
+  expect run.estimates() == tuner.estimates()
 }
 
 // This would run out of time if each discovery or each proposal looked at every bin.
