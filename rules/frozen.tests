@@ -30,3 +30,5 @@ test "an infinite log ratio overrules weights whose difference overflows" {
   expect weights.accepts(from, to, 0.5, F64.infinity())
   expect not weights.accepts(from, to, 0.5, -F64.infinity())
 }
+
+expect "{WeightNotFinite {}}" == "a log weight must be a finite number"
