@@ -89,15 +89,36 @@ Settling takes at least about 1 / `final_step` proposals for each bin, so the te
 - **The estimates are still random.** The worst of them is typically off by about 15%, and an unlucky run can be off by a factor of 2. For more accuracy, use a longer final run or a smaller `final_step`. At 1e-6, the estimate of 60 heads is typically off by 2%.
 
 ## What's proved
-For calls that return, and with Int as the type of bin:
-- A proposal fails exactly when one of its numbers is bad, and then changes nothing.
-- Every other proposal, in tuning or in a final run, adds exactly one visit: to the proposed bin if it's accepted, and otherwise to the bin that the walk stayed in.
-- Tuning adds one step to that bin's penalty, and leaves the others alone.
+These hold for calls that return, and with Int as the type of bin.
+
+**Each proposal,** in tuning or in a final run:
+- It fails exactly when one of its numbers is bad, and then changes nothing.
+- Otherwise it adds exactly one visit: to the proposed bin if it's accepted, and otherwise to the bin that the walk stayed in.
+- A `log_ratio` of minus infinity is always refused, and plus infinity is always accepted.
+- Any other move is accepted exactly when x >= 0 or `random` < exp(x). In tuning, x is `log_ratio` plus the fall in penalty. In a final run or `weights.accepts`, it's `log_ratio` plus the rise in log weight.
+
+**Tuning:**
+- A proposal adds one step to the penalty of the bin that the walk ends up in, and leaves the others alone. Penalties stay finite.
 - A proposal halves the step if all known bins then meet the evenness test, and otherwise leaves it alone. The step is never less than 1 / (proposals + 1).
 - Discovering a bin restarts the test, and keeps the step, the penalties and the total visits.
-- Tuning is settled exactly when the rule above holds for the tuner's `longest_tour()`, which never falls. So it's never settled above `final_step`, or before the evenness test has passed since the last discovery.
+- A tour ends exactly when every known bin has had a visit in it, and `longest_tour()` is the length of the longest. It only grows to n if some known bin had no visit in the n - 1 proposals before.
+- Tuning is settled exactly when the rule above holds, with the options that you gave. So it's never settled above `final_step`, or before the evenness test has passed since the last discovery.
 - It's never settled while a known bin has been waiting for a visit for more than 0.08 × known bins / step proposals.
-- A final run never changes its weights. The compiler also stops callers from editing a `Weights`, which shares nothing with its tuner.
-- A move with a `log_ratio` of minus infinity is never accepted.
 
-These are only tested: the chance of accepting a move, the values that `freeze` gives, the exact value of `longest_tour()`, that tuning does settle, the accuracy of the estimates when it has, that a final run is even and unbiased, and other types of bin. The tests use a plain model of the tuner, and problems whose exact answers are known. The longest walks are in test/long_walks.stet, which `stet test --scripts` runs. Overflow of the counters is checked at run time.
+**Weights:**
+- `freeze` never panics, and lists exactly the known bins. Each log weight is the largest penalty minus the bin's own. So the most penalized bin has 0, and no bin is favored over a less penalized one.
+- A bin that isn't listed has a log weight of 0. Every log weight is finite, and `sample_weight` is exp of minus that.
+- A final run never changes its weights. The compiler also stops callers from editing a `Weights`, which shares nothing with its tuner.
+
+**Estimates,** from a tuner or a final run:
+- They list exactly the bins that have had a visit.
+- Each `log_share` is the bin's log, minus ln of the sum of exp of every listed bin's log, and `share` is exp of that. In tuning, a bin's log is its penalty. In a final run, it's ln(visits) minus its log weight.
+
+### Where the proofs stop
+The prover can't follow `exp` and `ln`. It shows that the code works out the formulas above in floats, but not what their values are. Nor does it say anything about chance. So these are only tested:
+- The chance of accepting a move, and that the shares are from 0 to 1, add up to 1 and are in their logs' order.
+- That tuning does settle, and the accuracy of the estimates and weights when it has.
+- That a final run is even and unbiased.
+- Which `InvalidProposal` is reported, that `test_visits` shows the counts that the test judges, and other types of bin.
+
+The tests use a plain model of the tuner, its weights, the final run and both estimates, and problems whose exact answers are known. The longest walks are in test/long_walks.stet, which `stet test --scripts` runs. Overflow of the counters is checked at run time.
