@@ -15,3 +15,10 @@ test "a final run counts each proposal, and divides the visits by the weights" {
   expect estimates["rare"].share.is_near(0.2, 1e-12)
     and estimates["common"].share.is_near(0.8, 1e-12)
 }
+
+test "a bin that my own weights don't list neither traps the run nor is shut out" {
+  listed = each(-30.0, 30.0)
+  var run = FinalRun.new(Weights<Text>.new(Map.of_pairs([("common", listed)])), "common")
+  expect run.propose("new", 0.5)
+  expect run.propose("common", 0.5)
+}
