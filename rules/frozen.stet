@@ -28,6 +28,12 @@ pub fn Weights.log_weight(self, bin: Bin) -> F64 {
   claim identical(result, if @log_weights.has(bin) { @log_weights[bin] } else { 0.0 })
   claim result.is_finite()
 
+  // An unknown bin can't trap the walk, and is as easy to enter as some listed one.
+  claim if not @log_weights.has(bin) and not @log_weights.is_empty() {
+    (every _, listed in @log_weights { result <= listed })
+      and any _, listed in @log_weights { result >= listed }
+  }
+
   @log_weights.get(bin) else 0.0
 }
 
