@@ -15,4 +15,4 @@ None.
 9. It's never settled above the final step that I asked for, or before the evenness test has passed since the last discovery.
 
 ## Other rules
-- In a final run, I may enter a bin that tuning never saw, and it has a log weight of 0, which is what `freeze` gives the commonest bin.
+- In a final run, I may enter a bin that tuning never saw, and it has the commonest bin's weight.

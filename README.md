@@ -107,7 +107,7 @@ These hold for calls that return, and with Int as the type of bin.
 
 **Weights:**
 - `freeze` never panics, and lists exactly the known bins. Each log weight is the largest penalty minus the bin's own. So the most penalized bin has 0, and no bin is favored over a less penalized one.
-- A bin that isn't listed has a log weight of 0. Every log weight is finite, and `sample_weight` is exp of minus that.
+- A bin that isn't listed has the least of the listed log weights, which is the commonest bin's, or 0 if there are none. Every log weight is finite, and `sample_weight` is exp of minus that.
 - A final run never changes its weights. The compiler also stops callers from editing a `Weights`, which shares nothing with its tuner.
 
 **Estimates,** from a tuner or a final run:

@@ -4,8 +4,18 @@ must only panic explicitly
 
 import ./acceptance
 
-pub type Weights<Bin: Key + Copy + Owned> { pub readonly log_weights: Map<Bin, F64> }
+pub type Weights<Bin: Key + Copy + Owned> {
+  pub readonly log_weights: Map<Bin, F64>,
+  // The commonest bin's, or 0 if none is listed.
+  pub readonly least_log_weight: F64,
+}
   claim every _, log_weight in @log_weights { log_weight.is_finite() }
+  claim every _, log_weight in @log_weights { @least_log_weight <= log_weight }
+  claim if @log_weights.is_empty() {
+    @least_log_weight == 0.0
+  } else {
+    any _, log_weight in @log_weights { identical(log_weight, @least_log_weight) }
+  }
 
 pub data WeightNotFinite {}
 
@@ -19,13 +29,14 @@ pub fn Weights.new(take log_weights: Map<Bin, F64>) -> Weights<Bin> fails Weight
   claim if succeeds { identical(result.log_weights, old log_weights) }
 
   if log_weights.any((_, log_weight) => not log_weight.is_finite()) { fail WeightNotFinite {} }
-  Weights { log_weights }
+  least_log_weight = log_weights.values().min() else 0.0
+  Weights { log_weights, least_log_weight }
 }
 
-// The log of how much each state in a bin is favored. An unknown bin gets 0, like the commonest
+// The log of how much each state in a bin is favored. An unknown bin is level with the commonest
 // one, since a larger guess could trap the walk there.
 pub fn Weights.log_weight(self, bin: Bin) -> F64 {
-  claim identical(result, if @log_weights.has(bin) { @log_weights[bin] } else { 0.0 })
+  claim identical(result, if @log_weights.has(bin) { @log_weights[bin] } else { @least_log_weight })
   claim result.is_finite()
 
   // An unknown bin can't trap the walk, and is as easy to enter as some listed one.
@@ -34,7 +45,7 @@ pub fn Weights.log_weight(self, bin: Bin) -> F64 {
       and any _, listed in @log_weights { result >= listed }
   }
 
-  @log_weights.get(bin) else 0.0
+  @log_weights.get(bin) else @least_log_weight
 }
 
 // What a visit to a bin should count for in a weighted mean, so that the bias cancels out.

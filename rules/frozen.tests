@@ -19,6 +19,11 @@ test "an unknown bin can be entered, and never traps the walk" {
   expect weights.sample_weight("new") == 1.0
 }
 
+test "with no weights, every bin is level" {
+  weights = Weights.new(Map<Int, F64>())
+  expect weights.log_weight(7) == 0.0 and weights.accepts(7, 8, 1.0)
+}
+
 test "saved weights have to be finite" {
   bad = each(F64.nan(), F64.infinity(), -F64.infinity())
   expect Weights.new(Map.of_pairs([(0, 0.0), (1, bad)])) fails WeightNotFinite {}
