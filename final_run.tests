@@ -22,3 +22,9 @@ test "a bin that my own weights don't list neither traps the run nor is shut out
   expect run.propose("new", 0.5)
   expect run.propose("common", 0.5)
 }
+
+test "huge log weights don't round away the visits" {
+  var run = FinalRun.new(Weights.new(Map.of_pairs([(0, 1e17), (1, 1e17), (2, 0.0)])), 0)
+  for bin in [0, 1, 1, 1] { expect run.propose(bin, 0.5) }
+  expect run.estimates()[1].share.is_near(0.75, 1e-12)
+}

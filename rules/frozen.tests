@@ -24,6 +24,13 @@ test "with no weights, every bin is level" {
   expect weights.log_weight(7) == 0.0 and weights.accepts(7, 8, 1.0)
 }
 
+test "log weights that are far from 0 still give a weighted mean" {
+  least = each(-1000.0, 1000.0)
+  weights = Weights.new(Map.of_pairs([(0, least), (1, least + F64(4).ln())]))
+  rare_part = weights.sample_weight(1) / (weights.sample_weight(0) + weights.sample_weight(1))
+  expect rare_part.is_near(0.2, 1e-12)
+}
+
 test "saved weights have to be finite" {
   bad = each(F64.nan(), F64.infinity(), -F64.infinity())
   expect Weights.new(Map.of_pairs([(0, 0.0), (1, bad)])) fails WeightNotFinite {}
