@@ -44,7 +44,7 @@ demo/main.stet sets a tuned walk beside a plain one and the exact answers. Build
 | `FinalRun.new(weights, start)` | Starts a run under frozen weights. It has `propose`, `estimates`, `proposals`, `current` and `visits` too. |
 | `weights.sample_weight(bin)` | Gives each visit's weight in an unbiased mean of anything else that you measure. |
 | `weights.accepts(from, to, random, log_ratio)` | Decides a move, and records nothing. |
-| `weights.log_weights`, `Weights.new(log_weights)` | Give the weights as a Map that you can save, and rebuild them. |
+| `weights.log_weights`, `Weights.new(log_weights)` | Give the weights as a Map that you can save, and rebuild them. You can give it any finite numbers of your own, and only their differences matter. |
 
 ## Getting right answers
 - **Report every proposal,** even one that stays in its bin, each with a fresh random number.
@@ -107,12 +107,12 @@ These hold for calls that return, and with Int as the type of bin.
 
 **Weights:**
 - `freeze` never panics, and lists exactly the known bins. Each log weight is the largest penalty minus the bin's own. So the most penalized bin has 0, and no bin is favored over a less penalized one.
-- A bin that isn't listed has the least of the listed log weights, which is the commonest bin's, or 0 if there are none. Every log weight is finite, and `sample_weight` is exp of minus that.
+- A bin that isn't listed has the least of the listed log weights, which is the commonest bin's, or 0 if there are none. Every log weight is finite, and `sample_weight` is exp of the least one minus the bin's own.
 - A final run never changes its weights. The compiler also stops callers from editing a `Weights`, which shares nothing with its tuner.
 
 **Estimates,** from a tuner or a final run:
 - They list exactly the bins that have had a visit.
-- Each `log_share` is the bin's log, minus ln of the sum of exp of every listed bin's log, and `share` is exp of that. In tuning, a bin's log is its penalty. In a final run, it's ln(visits) minus its log weight.
+- Each `log_share` is the bin's log, minus ln of the sum of exp of every listed bin's log, and `share` is exp of that. In tuning, a bin's log is its penalty. In a final run, it's ln(visits) minus how far its log weight is above the least of any visited bin.
 
 ### Where the proofs stop
 The prover can't follow `exp` and `ln`. It shows that the code works out the formulas above in floats, but not what their values are. Nor does it say anything about chance. So these are only tested:

@@ -71,10 +71,16 @@ pub fn FinalRun.estimates(self) -> Map<Bin, Estimate> {
   claim every bin: Bin { result.has(bin) == (@visits(bin) > 0) }
 
   // Each share is in proportion to the bin's visits divided by its weight.
-  claim shares.are_from_logs(
-    result.values(),
-    result.keys().map(bin => F64(@visits(bin)).ln() - @weights.log_weight(bin)),
-  )
+  claim {
+    least = result.keys().map(bin => @weights.log_weight(bin)).min() else 0.0
+    logs = result.keys().map(bin => F64(@visits(bin)).ln() - (@weights.log_weight(bin) - least))
+    shares.are_from_logs(result.values(), logs)
+  }
 
-  shares.from_logs(@counts.map((bin, count) => (bin, F64(count).ln() - @weights.log_weight(bin))))
+  // A huge log weight would round away the visits, so measure from the least that was visited.
+  bins = @counts.keys()
+  least = bins.map(bin => @weights.log_weight(bin)).min() else return Map()
+  logs = bins.map(bin => (bin, F64(@visits(bin)).ln() - (@weights.log_weight(bin) - least)))
+  prove logs.map(pair => pair.0) == bins
+  shares.from_logs(logs)
 }

@@ -48,11 +48,12 @@ pub fn Weights.log_weight(self, bin: Bin) -> F64 {
   @log_weights.get(bin) else @least_log_weight
 }
 
-// What a visit to a bin should count for in a weighted mean, so that the bias cancels out.
+// What a visit to a bin should count for in a weighted mean, so that the bias cancels out. It's 1
+// for the commonest bin, so a sum of them can't overflow.
 pub fn Weights.sample_weight(self, bin: Bin) -> F64 {
-  claim identical(result, (-@log_weight(bin)).exp())
+  claim identical(result, (@least_log_weight - @log_weight(bin)).exp())
 
-  (-@log_weight(bin)).exp()
+  (@least_log_weight - @log_weight(bin)).exp()
 }
 
 // Decides a move as `Tuner.propose` does, but records nothing, so many walks can share the weights.
