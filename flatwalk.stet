@@ -121,6 +121,11 @@ pub fn Tuner.propose(edit self, to: Bin, random: F64, log_ratio: F64 = 0.0) -> B
         or (before.has_passed_since_discovery and not discovers))
   }
 
+  // However long tuning has gone on, and however fine the step, a visit is never lost to rounding.
+  claim if succeeds {
+    @penalty_or_guess(@current()) > before.penalty_or_guess(@current())
+  }
+
   // The longest tour delays settling, so it only grows while a bin goes unvisited for that long.
   claim if @longest_tour() > before.longest_tour() {
     any position in 0..before.tallies.size {
