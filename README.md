@@ -61,7 +61,7 @@ The step starts at 1, and halves whenever every known bin has had enough visits 
 | `min_visits` | 100 | Each bin also needs this many visits, or 1 / step if that's more. |
 | `final_step` | 1e-4 | Tuning is never settled above this step. |
 
-A proposal takes constant time, amortized. We measured about 30 ns with a thousand bins, and 350 ns with a million.
+A proposal takes constant time, amortized. We measured about 40 ns with a thousand bins, and 250 ns with a million.
 
 ## When tuning is settled
 A *tour* lasts until every known bin has had a visit, and then the next one begins. `longest_tour()` is the most proposals that any tour has taken, including the one that's under way.
@@ -98,7 +98,7 @@ These hold for calls that return, and with Int as the type of bin.
 - Any other move is accepted exactly when x >= 0 or `random` < exp(x). In tuning, x is `log_ratio` plus the fall in penalty. In a final run or `weights.accepts`, it's `log_ratio` plus the rise in log weight.
 
 **Tuning:**
-- A proposal adds one step to the penalty of the bin that the walk ends up in, and leaves the others alone. Penalties stay finite.
+- A proposal adds exactly one step to the penalty of the bin that the walk ends up in, and leaves the others alone. Penalties are kept exactly, so no step is lost, however fine it is. Decisions, weights and estimates round only their differences.
 - A proposal halves the step if all known bins then meet the evenness test, and otherwise leaves it alone. The step is never less than 1 / (proposals + 1).
 - Discovering a bin restarts the test, and keeps the step, the penalties and the total visits.
 - A tour ends exactly when every known bin has had a visit in it, and `longest_tour()` is the length of the longest. It only grows to n if some known bin had no visit in the n - 1 proposals before.
@@ -112,7 +112,7 @@ These hold for calls that return, and with Int as the type of bin.
 
 **Estimates,** from a tuner or a final run:
 - They list exactly the bins that have had a visit.
-- Each `log_share` is the bin's log, minus ln of the sum of exp of every listed bin's log, and `share` is exp of that. In tuning, a bin's log is its penalty. In a final run, it's ln(visits) minus how far its log weight is above the least of any visited bin.
+- Each `log_share` is the bin's log, minus ln of the sum of exp of every listed bin's log, and `share` is exp of that. In tuning, a bin's log is its penalty minus the largest. In a final run, it's ln(visits) minus how far its log weight is above the least of any visited bin.
 
 ### Where the proofs stop
 The prover can't follow `exp` and `ln`. It shows that the code works out the formulas above in floats, but not what their values are. Nor does it say anything about chance. So these are only tested:

@@ -10,6 +10,7 @@ import ./final_run
 import ./rules/acceptance
 import ./rules/evenness { Histogram }
 import ./rules/frozen
+import ./rules/penalties { Penalty }
 import ./rules/shares
 import ./rules/tours { Tours }
 
@@ -38,9 +39,7 @@ pub data Options {
 const tours_per_unit_penalty = 25
 
 // Up to a constant, a bin's penalty tends to the log of how common it naturally is.
-type Tally { penalty: F64, visits: Size }
-  // It stays finite, since a step is lost to rounding long before this.
-  claim 0.0 <= @penalty <= 1e20
+type Tally { penalty: Penalty, visits: Size }
 
 pub type Tuner<Bin: Key + Copy + Owned> {
   pub readonly options: Options,
@@ -60,6 +59,9 @@ pub type Tuner<Bin: Key + Copy + Owned> {
   claim @proposals == @tallies.values().sum(tally => tally.visits)
   // However long the walk idles, the step is never less than 1 / (proposals + 1).
   claim 1 <= @inverse_step <= 1 + @proposals - @histogram.counts.sum()
+  // These keep each step exact, and each penalty from overflowing.
+  claim @inverse_step.is_power_of_two()
+  claim every _, tally in @tallies { tally.penalty <= @proposals * penalties.one }
 
 // Starts tuning a walk that's in the bin `start`, with a step of 1.
 pub fn Tuner.new(start: Bin, options: Options = Options {}) -> Tuner<Bin> {
@@ -69,7 +71,7 @@ pub fn Tuner.new(start: Bin, options: Options = Options {}) -> Tuner<Bin> {
   claim result.longest_tour() == 0 and result.tours.under_way == [] and result.tours.waits == [0]
 
   var tallies = Map<Bin, Tally>()
-  tallies[start] = Tally { penalty: 0.0, visits: 0 }
+  tallies[start] = Tally { penalty: 0, visits: 0 }
   Tuner {
     options,
     proposals: 0,
@@ -138,7 +140,8 @@ pub fn Tuner.propose(edit self, to: Bin, random: F64, log_ratio: F64 = 0.0) -> B
   }
 
   claim if succeeds {
-    log_bias = before.penalty_or_guess(before.current()) - before.penalty_or_guess(to)
+    log_bias =
+      penalties.difference(before.penalty_or_guess(before.current()), before.penalty_or_guess(to))
     if log_ratio == -F64.infinity() {
       not result
     } else {
@@ -150,7 +153,8 @@ pub fn Tuner.propose(edit self, to: Bin, random: F64, log_ratio: F64 = 0.0) -> B
 
   // An impossible move discovers nothing, since a bin with no way in would fail the test forever.
   target = if acceptance.is_possible(log_ratio) { @find_or_discover(to) } else { @position }
-  log_bias = @tallies.value_at(@position).penalty - @tallies.value_at(target).penalty
+  log_bias =
+    penalties.difference(@tallies.value_at(@position).penalty, @tallies.value_at(target).penalty)
   is_accepted = acceptance.accepts(log_bias, log_ratio, random)
   if is_accepted { @position = target }
 
@@ -201,14 +205,12 @@ fn Tuner.find_or_discover(edit self, bin: Bin) -> Size {
 }
 
 fn Tuner.visit_current(edit self) {
-  step = @step()
+  @proposals += 1
   edit tally = @tallies.value_at(@position)
-  proof step_keeps_penalty_in_range(tally.penalty, step)
-  tally.penalty += step
+  tally.penalty += penalties.of_step(@inverse_step)
   tally.visits += 1
   @histogram.add_visit(@position)
   @tours.add_visit(@position)
-  @proposals += 1
 }
 
 fn Tuner.shrink_step_if_even(edit self) {
@@ -254,15 +256,22 @@ pub fn Tuner.longest_tour(self) -> Size { @tours.longest }
 // visits is left out, since its penalty is still a guess.
 pub fn Tuner.estimates(self) -> Map<Bin, Estimate> {
   claim every bin: Bin { result.has(bin) == (@visits(bin) > 0) }
-  claim shares.are_from_logs(result.values(), result.keys().map(bin => @penalty_or_guess(bin)))
+  claim shares.are_from_logs(
+    result.values(),
+    result.keys().map(bin => penalties.difference(@penalty_or_guess(bin), @largest_penalty())),
+  )
 
+  largest = @largest_penalty()
   visited = @tallies.filter((_, tally) => tally.visits > 0)
-  logs = visited.map((bin, tally) => (bin, tally.penalty))
+  logs = visited.map((bin, tally) => (bin, penalties.difference(tally.penalty, largest)))
   spec bins = logs.map(pair => pair.0)
   prove every bin, tally in visited { identical(@tallies.get(bin), some(tally)) }
   prove bins == visited.keys()
   prove every bin: Bin { bins.has(bin) == (@visits(bin) > 0) }
-  prove identical(logs.map(pair => pair.1), bins.map(bin => @penalty_or_guess(bin)))
+  prove identical(
+    logs.map(pair => pair.1),
+    bins.map(bin => penalties.difference(@penalty_or_guess(bin), largest)),
+  )
   shares.from_logs(logs)
 }
 
@@ -276,7 +285,7 @@ pub fn Tuner.freeze(self) -> Weights<Bin> {
   claim any _, commonest in @tallies {
     every bin, tally in @tallies {
       tally.penalty <= commonest.penalty
-        and result.log_weight(bin) == commonest.penalty - tally.penalty
+        and result.log_weight(bin) == penalties.difference(commonest.penalty, tally.penalty)
     }
   }
 
@@ -293,26 +302,31 @@ pub fn Tuner.freeze(self) -> Weights<Bin> {
     if @tallies.has(bin) { result.log_weight(bin) >= 0.0 } else { result.log_weight(bin) == 0.0 }
   }
 
-  largest = @tallies.map((_, tally) => tally.penalty).max() else panic("a tuner always has a bin")
-  log_weights = Map.of(@tallies.entry_list(), entry => (entry.key, largest - entry.value.penalty))
-  prove 0.0 <= largest <= 1e20
-  prove every _, tally in @tallies { tally.penalty <= largest }
-  prove any _, tally in @tallies { identical(tally.penalty, largest) }
-  prove log_weights.size == @tallies.size
+  largest = @largest_penalty()
+  log_weights = Map.of(
+    @tallies.entry_list(),
+    entry => (entry.key, penalties.difference(largest, entry.value.penalty)),
+  )
   prove every bin, tally in @tallies {
-    identical(log_weights.get(bin), some(largest - tally.penalty))
+    identical(log_weights.get(bin), some(penalties.to_float(largest - tally.penalty)))
   }
 
-  prove every _, log_weight in log_weights { log_weight.is_finite() }
   prove every bin, tally in @tallies {
     every other, other_tally in @tallies {
-      if tally.penalty <= other_tally.penalty { log_weights[bin] >= log_weights[other] >= 0.0 }
+      if tally.penalty <= other_tally.penalty { log_weights[bin] >= log_weights[other] }
     }
   } by {
-    subtracting_reverses_order(largest, tally.penalty, other_tally.penalty)
+    penalties.to_float_keeps_order(largest - other_tally.penalty, largest - tally.penalty)
   }
 
-  Weights.new(log_weights) catch _ { panic("a penalty is finite, as each visit adds at most 1") }
+  Weights.new(log_weights) catch _ { panic("a difference of penalties is finite") }
+}
+
+fn Tuner.largest_penalty(self) -> Penalty {
+  claim every _, tally in @tallies { tally.penalty <= result }
+  claim any _, tally in @tallies { tally.penalty == result }
+
+  @tallies.map((_, tally) => tally.penalty).max() else panic("a tuner always has a bin")
 }
 
 // The bin that the walk is in.
@@ -331,14 +345,21 @@ pub fn Tuner.test_visits(self, bin: Bin) -> Size {
   @histogram.counts[position]
 }
 
-// A bin's penalty, or none if it isn't known. Only the differences between penalties matter.
-pub fn Tuner.penalty(self, bin: Bin) -> F64? { @tallies.get(bin)?.penalty }
+// A bin's penalty, rounded to a float, or none if it isn't known. Only the differences between
+// penalties matter, and `freeze` gives those more exactly.
+pub fn Tuner.penalty(self, bin: Bin) -> F64? {
+  claim (result is not none) == @bins().has(bin)
+  claim if result is some(penalty) { penalty == penalties.to_float(@penalty_or_guess(bin)) }
+
+  tally = try @tallies.get(bin)
+  penalties.to_float(tally.penalty)
+}
 
 // The claims above are written in these terms.
 
 // A bin that isn't known yet would start level with the current one.
-spec fn Tuner.penalty_or_guess(self, bin: Bin) -> F64 {
-  @penalty(bin) else @tallies.value_at(@position).penalty
+spec fn Tuner.penalty_or_guess(self, bin: Bin) -> Penalty {
+  @tallies.get(bin)?.penalty else @tallies.value_at(@position).penalty
 }
 
 // The current bin has gained one visit, and no other has gained any.
@@ -350,9 +371,9 @@ spec fn Tuner.has_one_more_visit_than(self, before: Tuner<Bin>) -> Bool {
 // The current bin's penalty has grown by one step, and no other has changed.
 spec fn Tuner.has_one_more_penalty_than(self, before: Tuner<Bin>) -> Bool {
   every bin: Bin {
-    was = before.penalty_or_guess(bin)
-    if @penalty(bin) is some(now) {
-      identical(now, if bin == @current() { was + before.step() } else { was })
+    if @tallies.get(bin) is some(tally) {
+      rise = tally.penalty - before.penalty_or_guess(bin)
+      rise == if bin == @current() { penalties.of_step(before.inverse_step) } else { 0 }
     }
   }
 }
@@ -388,16 +409,4 @@ spec fn Tuner.has_tested_visit(self, before: Tuner<Bin>, discovers: Bool) -> Boo
   } else {
     @inverse_step == before.inverse_step and @histogram.counts == judged
   }
-}
-
-// These facts about rounding are much quicker to prove by themselves.
-
-proof fn step_keeps_penalty_in_range(penalty: F64, step: F64) {
-  require 0.0 <= penalty <= 1e20, 0.0 < step <= 1.0
-
-  claim 0.0 <= penalty + step <= 1e20
-}
-
-proof fn subtracting_reverses_order(largest: F64, low: F64, high: F64) {
-  claim if 0.0 <= low <= high <= largest <= 1e20 { largest - low >= largest - high >= 0.0 }
 }

@@ -128,6 +128,26 @@ test "frozen weights favor the less penalized bins, and ignore further tuning" {
   expect tuner.freeze().log_weights == Map.of_pairs([(0, 3.0), (1, 1.0), (2, 0.0)])
 }
 
+test "however large the penalties have grown, tuning goes the same way" (
+  grown: u32,
+  moves: List<(Bool, u8)>,
+) {
+  var young = Tuner.new(false, eager), aged = Tuner.new(false, eager)
+  aged.proposals = Int(grown) << 23
+  aged.tallies[false] = Tally {
+    penalty: i128(aged.proposals) * penalties.one,
+    visits: aged.proposals,
+  }
+
+  young.force([false])
+  aged.force([false])
+  for (to, draw) in moves {
+    expect aged.propose(to, F64(draw) / 256.0) == young.propose(to, F64(draw) / 256.0)
+  }
+
+  expect aged.estimates() == young.estimates() and aged.freeze() == young.freeze()
+}
+
 data Shape { kind: Text, depth: Int }
 
 test "a record can be a bin" {
