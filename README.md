@@ -92,7 +92,7 @@ Settling takes at least about 1 / `final_step` proposals for each bin, so the te
 These hold for calls that return, and with Int as the type of bin.
 
 **Each proposal,** in tuning or in a final run:
-- It fails exactly when one of its numbers is bad, and then changes nothing.
+- It fails exactly when one of its numbers is bad, and then says which, and changes nothing. If both are, it names `random`.
 - Otherwise it adds exactly one visit: to the proposed bin if it's accepted, and otherwise to the bin that the walk stayed in.
 - A `log_ratio` of minus infinity is always refused, and plus infinity is always accepted.
 - Any other move is accepted exactly when x >= 0 or `random` < exp(x). In tuning, x is `log_ratio` plus the fall in penalty. In a final run or `weights.accepts`, it's `log_ratio` plus the rise in log weight.
@@ -100,6 +100,7 @@ These hold for calls that return, and with Int as the type of bin.
 **Tuning:**
 - A proposal adds exactly one step to the penalty of the bin that the walk ends up in, and leaves the others alone. Penalties are kept exactly, so no step is lost, however fine it is. Decisions, weights and estimates round only their differences.
 - A proposal halves the step if all known bins then meet the evenness test, and otherwise leaves it alone. The step is never less than 1 / (proposals + 1).
+- `test_visits` counts each bin's visits since the test last restarted.
 - Discovering a bin restarts the test, and keeps the step, the penalties and the total visits.
 - A tour ends exactly when every known bin has had a visit in it, and `longest_tour()` is the length of the longest. It only grows to n if some known bin had no visit in the n - 1 proposals before.
 - Tuning is settled exactly when the rule above holds, with the options that you gave. So it's never settled above `final_step`, or before the evenness test has passed since the last discovery.
@@ -119,6 +120,6 @@ The prover can't follow `exp` and `ln`. It shows that the code works out the for
 - The chance of accepting a move, and that the shares are from 0 to 1, add up to 1 and are in their logs' order.
 - That tuning does settle, and the accuracy of the estimates and weights when it has.
 - That a final run is even and unbiased.
-- Which `InvalidProposal` is reported, that `test_visits` shows the counts that the test judges, and other types of bin.
+- Other types of bin, though `stet prove` in your own project tries the claims with the types that you use.
 
 The tests use a plain model of the tuner, its weights, the final run and both estimates, and problems whose exact answers are known. The longest walks are in test/long_walks.stet, which `stet test --scripts` runs. Overflow of the counters is checked at run time.

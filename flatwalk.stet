@@ -96,6 +96,7 @@ pub fn Tuner.propose(edit self, to: Bin, random: F64, log_ratio: F64 = 0.0) -> B
   spec discovers = not before.tallies.has(to) and log_ratio != -F64.infinity()
 
   claim succeeds == acceptance.is_valid(random, log_ratio)
+  claim (fails :random_out_of_range) == not (0.0 <= random <= 1.0)
   claim if fails { identical(self, before) }
   claim identical(@options, before.options)
   claim @longest_tour() >= before.longest_tour()
@@ -121,6 +122,15 @@ pub fn Tuner.propose(edit self, to: Bin, random: F64, log_ratio: F64 = 0.0) -> B
     @has_passed_since_discovery
       == (@inverse_step > before.inverse_step
         or (before.has_passed_since_discovery and not discovers))
+  }
+
+  // The counts that a user sees are those since the test last restarted.
+  claim if succeeds {
+    every bin: Bin {
+      earlier = if discovers { 0 } else { before.test_visits(bin) }
+      has_passed = @inverse_step > before.inverse_step
+      @test_visits(bin) == if has_passed { 0 } else { earlier + Int(bin == @current()) }
+    }
   }
 
   // However long tuning has gone on, and however fine the step, a visit is never lost to rounding.
