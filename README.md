@@ -89,7 +89,7 @@ Settling takes at least about 1 / `final_step` proposals for each bin, so the te
 - **The estimates are still random.** The worst of them is typically off by about 15%, and an unlucky run can be off by a factor of 2. For more accuracy, use a longer final run or a smaller `final_step`. At 1e-6, the estimate of 60 heads is typically off by 2%.
 
 ## What's proved
-These hold for calls that return, and with Int as the type of bin.
+These hold for calls that return, and for two types of bin: Int, and a record that holds a text and a variant.
 
 **Each proposal,** in tuning or in a final run:
 - It fails exactly when one of its numbers is bad, and then says which, and changes nothing. If both are, it names `random`.
@@ -120,6 +120,6 @@ The prover can't follow `exp` and `ln`. It shows that the code works out the for
 - The chance of accepting a move, and that the shares are from 0 to 1, add up to 1 and are in their logs' order.
 - That tuning does settle, and the accuracy of the estimates and weights when it has.
 - That a final run is even and unbiased.
-- Other types of bin, though `stet prove` in your own project tries the claims with the types that you use.
+- Other types of bin.
 
 The tests use a plain model of the tuner, its weights, the final run and both estimates, and problems whose exact answers are known. The longest walks are in test/long_walks.stet, which `stet test --scripts` runs. Overflow of the counters is checked at run time.
