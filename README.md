@@ -18,6 +18,11 @@ fn main() {
     if tuner.propose(next.count_ones(), rng.float()) { coins = next }
   }
 
+  if not tuner.is_settled() {
+    Console.print("Tuning needs a larger budget.")
+    return
+  }
+
   var run = FinalRun.new(tuner.freeze(), tuner.current())
   for _ in 0..5_000_000 {
     next = coins ^ (1 << rng.below(30))
@@ -50,6 +55,7 @@ demo/main.stet sets a tuned walk beside a plain one and the exact answers. Build
 - **Report every proposal,** even one that stays in its bin, each with a fresh random number.
 - **Pass a `log_ratio` unless states are equally likely and each move is proposed as often as its reverse.** It's ln(p(new) q(new → old) / (p(old) q(old → new))), where p is a state's natural probability and q is the chance of proposing a move. If you draw each state afresh from your generator, that's 0, so leave it out. Minus infinity refuses a move, and doesn't discover its bin. Plus infinity forces one, as for a restart, which biases the estimates if it's frequent.
 - **Give tuning a budget.** It never settles if the walk can't get back to a known bin. `test_visits` shows which bin that is.
+- **Check `is_settled()` before you use the estimates or the weights.** Earlier ones can be wrong by any factor, and a final run can't make up for that, since such weights trap it in one bin.
 - **Settled doesn't mean complete.** The shares add up to 1 over the bins that were visited. Use `add_bin` for those that you know of.
 
 ## The step and the evenness test

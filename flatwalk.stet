@@ -262,8 +262,8 @@ pub fn Tuner.is_settled(self) -> Bool {
 // until every known bin has had a visit, and then the next one begins.
 pub fn Tuner.longest_tour(self) -> Size { @tours.longest }
 
-// How common each visited bin naturally is. These are rough until tuning is settled. A bin with no
-// visits is left out, since its penalty is still a guess.
+// How common each visited bin naturally is. Until tuning is settled, these can be wrong by any
+// factor. A bin with no visits is left out, since its penalty is still a guess.
 pub fn Tuner.estimates(self) -> Map<Bin, Estimate> {
   claim every bin: Bin { result.has(bin) == (@visits(bin) > 0) }
   claim shares.are_from_logs(
@@ -286,7 +286,7 @@ pub fn Tuner.estimates(self) -> Map<Bin, Estimate> {
 }
 
 // Returns weights for a final run, which further tuning doesn't affect. The commonest bin has a log
-// weight of 0, and rarer ones have more.
+// weight of 0, and rarer ones have more. Until tuning is settled, they can trap a run in one bin.
 pub fn Tuner.freeze(self) -> Weights<Bin> {
   claim never panics
   claim result.log_weights.keys() == @bins()
