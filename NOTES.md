@@ -1,7 +1,10 @@
 # Notes
 
 ## Open questions
-None.
+- **Should a forced move hold up settling?** It counts like any other, so a walk with restarts can be settled with estimates that are wrong by any factor. README.md has an example. A forced move could restart the evenness test, and then such a walk would never settle.
+- **Should `freeze` and `estimates` refuse until tuning is settled?** They answer at any time, and `freeze` even gives a weight to a bin with no visits. They could fail, with other calls for an early look.
+- **Should a late discovery need two passes of the evenness test?** It needs one, which can leave the estimates off by a factor of 1.6. A second would make settling again take about three times as long.
+- **Should an `evenness_percent` of 100 be refused?** It's accepted, though 30 coins then didn't pass the test once in 100 million proposals. At 99 they settle in about 10 million.
 
 ## Rules that must always hold
 1. Every proposal adds exactly one visit, and a refused move counts for the bin that I stayed in.

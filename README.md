@@ -1,7 +1,7 @@
 # flatwalk
 A random walk in a simulation or a test generator spends nearly all its time in ordinary cases. This Stet package tunes it by the Wang-Landau method, so that it visits common and rare kinds of state evenly, and tells you how common each kind naturally is.
 
-You keep the states and the random numbers, and sort the states into *bins*. A bin can be a number, a text, a variant or a record, and you needn't list them in advance.
+You keep the states and the random numbers, and sort the states into *bins*. A bin can be a whole number, a text, a variant or a record, and you needn't list them in advance.
 
 ## Using it
 Add this folder to your project with `stet add DIR local/flatwalk`. This program measures the chance that 30 coins all show heads, which is 0.93 in a billion:
@@ -53,7 +53,7 @@ demo/main.stet sets a tuned walk beside a plain one and the exact answers. Build
 
 ## Getting right answers
 - **Report every proposal,** even one that stays in its bin, each with a fresh random number.
-- **Pass a `log_ratio` unless states are equally likely and each move is proposed as often as its reverse.** It's ln(p(new) q(new → old) / (p(old) q(old → new))), where p is a state's natural probability and q is the chance of proposing a move. If you draw each state afresh from your generator, that's 0, so leave it out. Minus infinity refuses a move, and doesn't discover its bin. Plus infinity forces one, as for a restart, which biases the estimates if it's frequent.
+- **Pass a `log_ratio` unless states are equally likely and each move is proposed as often as its reverse.** It's ln(p(new) q(new → old) / (p(old) q(old → new))), where p is a state's natural probability and q is the chance of proposing a move. If you draw each state afresh from your generator, that's 0, so leave it out. Minus infinity refuses a move, and doesn't discover its bin. Plus infinity forces one, as for a restart, which [can ruin the estimates](#where-it-can-still-mislead).
 - **Give tuning a budget.** It never settles if the walk can't get back to a known bin. `test_visits` shows which bin that is.
 - **Check `is_settled()` before you use the estimates or the weights.** Earlier ones can be wrong by any factor, and a final run can't make up for that, since such weights trap it in one bin.
 - **Settled doesn't mean complete.** The shares add up to 1 over the bins that were visited. Use `add_bin` for those that you know of.
@@ -63,7 +63,7 @@ The step starts at 1, and halves whenever every known bin has had enough visits 
 
 | In `Options` | Default | Meaning |
 |-|-|-|
-| `evenness_percent` | 80 | Each bin needs this percentage of the mean visits. |
+| `evenness_percent` | 80 | Each bin needs this percentage of the mean visits. 100 needs an exact tie, which a walk may never reach. |
 | `min_visits` | 100 | Each bin also needs this many visits, or 1 / step if that's more. |
 | `final_step` | 1e-4 | Tuning is never settled above this step. |
 
@@ -91,7 +91,9 @@ Settling takes at least about 1 / `final_step` proposals for each bin, so the te
 ### Where it can still mislead
 - **It can't wait for a bin that was never proposed or declared.** A walk that knows only one bin settles after about 17,000 proposals, probably before it has met a 1 in 100,000 case.
 - **It sees only bins.** If a bin has a part that the walk hasn't got to yet, or seldom leaves, the tours can be short while the estimates are wrong.
-- **It judges by the walk so far.** If you change your generator, start a new tuner. Frequent forced moves shorten the tours, and bias the estimates too. And one long stall is never forgotten, so it makes settling slower than the rest of the walk needs.
+- **It judges by the walk so far.** If you change your generator, start a new tuner. And one long stall is never forgotten, so it makes settling slower than the rest of the walk needs.
+- **It trusts forced moves.** They have to be much rarer than the walk's own trips to its rarest bin. With a bin that's 1 in 12,000, a restart once in 10,000 proposals gave settled estimates that were 2,000 to 10^47 times too small.
+- **A late bin's estimate can lag.** If a very common bin becomes known when the step is already fine, the others can be about 1.6 times too large when tuning first settles again.
 - **The estimates are still random.** The worst of them is typically off by about 15%, and an unlucky run can be off by a factor of 2. For more accuracy, use a longer final run or a smaller `final_step`. At 1e-6, the estimate of 60 heads is typically off by 2%.
 
 ## What's proved
@@ -128,4 +130,4 @@ The prover can't follow `exp` and `ln`. It shows that the code works out the for
 - That a final run is even and unbiased.
 - Other types of bin.
 
-The tests use a plain model of the tuner, its weights, the final run and both estimates, and problems whose exact answers are known. The longest walks are in test/long_walks.stet, which `stet test --scripts` runs. Overflow of the counters is checked at run time.
+The tests use a plain model of the tuner, its weights, the final run and both estimates, and problems whose exact answers are known. The longest walks are in test/, which `stet test --scripts` runs. Overflow of the counters is checked at run time.
