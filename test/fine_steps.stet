@@ -13,9 +13,12 @@ fn main() -> u8 {
     _ = tuner.propose(1 - tuner.current(), 0.5, F64.infinity())
   }
 
-  before = tuner.freeze().log_weight(1)
+  weight = tuner.freeze().log_weight(1)
+  log_share = tuner.estimates()[1].log_share
   for _ in 0..visits { _ = tuner.propose(0, 0.5, F64.infinity()) }
-  steps = (tuner.freeze().log_weight(1) - before) / tuner.step()
-  Console.print("{visits} visits moved the weights by {steps} steps")
-  if steps == F64(visits) { 0 } else { 1 }
+
+  rise = (tuner.freeze().log_weight(1) - weight) / tuner.step()
+  fall = (log_share - tuner.estimates()[1].log_share) / tuner.step()
+  Console.print("{visits} visits moved a weight by {rise} steps, and an estimate by {fall}")
+  if rise == F64(visits) and fall == F64(visits) { 0 } else { 1 }
 }
