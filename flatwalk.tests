@@ -1,7 +1,8 @@
 const eager = Options { min_visits: 2, final_step: 0.5 }
 
-fn Tuner.force(edit self, bins: [Bin]) {
-  for bin in bins { _ = @propose(bin, 0.5, F64.infinity()) }
+// Takes the walk to each bin in turn. No penalty outweighs this ratio, yet no move is a forced one.
+fn Tuner.steer(edit self, bins: [Bin]) {
+  for bin in bins { _ = @propose(bin, 0.5, F64.max_value()) }
 }
 
 // README.md gives these defaults.
@@ -30,18 +31,18 @@ test "the step waits for every known bin" {
   var tuner = Tuner.new(0, eager)
   tuner.add_bin(1)
   tuner.add_bin(2)
-  tuner.force([0, 0, 1, 1, 2])
+  tuner.steer([0, 0, 1, 1, 2])
   expect tuner.step() == 1.0 and not tuner.is_settled()
-  tuner.force([2])
+  tuner.steer([2])
   expect tuner.step() == 0.5 and not tuner.is_settled()
   expect tuner.test_visits(each(0..3)) == 0
 }
 
 test "a discovery restarts the test, and keeps the step and the penalties" {
   var tuner = Tuner.new(0, eager)
-  tuner.force([0, 0, 0])
+  tuner.steer([0, 0, 0])
   expect tuner.step() == 0.5 and tuner.test_visits(0) == 1
-  tuner.force([1])
+  tuner.steer([1])
   expect not tuner.is_settled() and tuner.step() == 0.5
   expect tuner.test_visits(0) == 0 and tuner.test_visits(1) == 1
   expect tuner.visits(0) == 3 and tuner.penalty(0) == 2.5 and tuner.penalty(1) == 3.0
@@ -51,7 +52,7 @@ test "a discovery restarts the test, and keeps the step and the penalties" {
 fn Tuner.settle(edit self, bins: [Bin]) -> F64 {
   while not @is_settled() {
     expect @proposals < 100_000
-    @force(bins)
+    @steer(bins)
   }
 
   @step()
@@ -76,9 +77,9 @@ test "a step that's exactly fine enough is settled, and a longer tour unsettles 
   var tuner = Tuner.new(0, eager)
   for bin in bins { tuner.add_bin(bin) }
   expect tuner.settle(bins) == 1.0 / 32.0
-  tuner.force(List.filled(32, 0))
+  tuner.steer(List.filled(32, 0))
   expect tuner.longest_tour() == 32 and tuner.is_settled()
-  tuner.force([0])
+  tuner.steer([0])
   expect tuner.longest_tour() == 33 and not tuner.is_settled()
   expect tuner.settle(bins) == 1.0 / 64.0
 }
@@ -86,7 +87,7 @@ test "a step that's exactly fine enough is settled, and a longer tour unsettles 
 test "a new bin unsettles tuning until the test passes again, however fine the step" {
   var tuner = Tuner.new(0, Options { final_step: 0.001 })
   expect tuner.settle([0]) == 1.0 / 1024.0
-  if each(true, false) { tuner.add_bin(1) } else { tuner.force([1]) }
+  if each(true, false) { tuner.add_bin(1) } else { tuner.steer([1]) }
   expect not tuner.is_settled()
   expect tuner.settle([0, 1]) == 1.0 / 2048.0
 }
@@ -107,7 +108,7 @@ test "a bad number changes nothing" {
 
 test "a long stay in one bin doesn't use up the step" {
   var tuner = Tuner.new(0)
-  tuner.force(List.filled(10_000, 0))
+  tuner.steer(List.filled(10_000, 0))
   expect tuner.step() == 1.0 / 8192.0
 }
 
@@ -121,9 +122,9 @@ test "only a bin that has been visited has an estimate" {
 
 test "frozen weights favor the less penalized bins, and ignore further tuning" {
   var tuner = Tuner.new(0)
-  tuner.force([1, 0, 0, 0])
+  tuner.steer([1, 0, 0, 0])
   weights = tuner.freeze()
-  tuner.force([1, 1, 1, 1, 2])
+  tuner.steer([1, 1, 1, 1, 2])
   expect weights.log_weights == Map.of_pairs([(0, 0.0), (1, 2.0)])
   expect tuner.freeze().log_weights == Map.of_pairs([(0, 3.0), (1, 1.0), (2, 0.0)])
 }
@@ -139,8 +140,8 @@ test "however large the penalties have grown, tuning goes the same way" (
     visits: aged.proposals,
   }
 
-  young.force([false])
-  aged.force([false])
+  young.steer([false])
+  aged.steer([false])
   for (to, draw) in moves {
     expect aged.propose(to, F64(draw) / 256.0) == young.propose(to, F64(draw) / 256.0)
   }
@@ -154,7 +155,7 @@ test "a record can be a bin" {
   shallow = Shape { kind: "tree", depth: 1 }
   deep = Shape { kind: "tree", depth: 2 }
   var tuner = Tuner.new(shallow)
-  tuner.force([deep, shallow, shallow])
+  tuner.steer([deep, shallow, shallow])
   var run = FinalRun.new(tuner.freeze(), deep)
   expect not run.propose(shallow, 0.37)
   expect run.propose(shallow, 0.36)
@@ -165,7 +166,7 @@ test "a record can be a bin" {
 test "half a million bins are discovered, and pass the test" {
   bins = List.filled_by(500_000, bin => bin)
   var tuner = Tuner.new(0, Options { min_visits: 2 })
-  for _ in 0..3 { tuner.force(bins) }
+  for _ in 0..3 { tuner.steer(bins) }
   expect tuner.step() == 0.5
   expect tuner.estimates().size == bins.size and tuner.freeze().log_weights.size == bins.size
 }

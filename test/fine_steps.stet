@@ -10,12 +10,12 @@ fn main() -> u8 {
   tuner.add_bin(1)
   for _ in 0..wait { _ = tuner.propose(0, 0.5) }
   while tuner.step() > 2.0 / F64(wait) {
-    _ = tuner.propose(1 - tuner.current(), 0.5, F64.infinity())
+    _ = tuner.propose(1 - tuner.current(), 0.5, F64.max_value())
   }
 
   weight = tuner.freeze().log_weight(1)
   log_share = tuner.estimates()[1].log_share
-  for _ in 0..visits { _ = tuner.propose(0, 0.5, F64.infinity()) }
+  for _ in 0..visits { _ = tuner.propose(0, 0.5, F64.max_value()) }
 
   rise = (tuner.freeze().log_weight(1) - weight) / tuner.step()
   fall = (log_share - tuner.estimates()[1].log_share) / tuner.step()
