@@ -1,0 +1,73 @@
+// A forced move is a valid proposal whose log ratio is plus infinity, such as a restart.
+import flatwalk { Options, Tuner }
+
+const forced = F64.infinity()
+
+// One more visit to b would pass the evenness test.
+fn almost_even() -> Tuner<Text> {
+  var tuner = Tuner<Text>.new("a", Options { min_visits: 2 })
+  tuner.add_bin("b")
+  for bin in ["a", "a", "b"] { expect tuner.propose(bin, 0.0) }
+  tuner
+}
+
+fn just_settled() -> Tuner<Text> {
+  var tuner = Tuner<Text>.new("a")
+  for _ in 0..16_956 { expect tuner.propose("a", 0.0) }
+  expect tuner.is_settled() and tuner.step() == 1.0 / 16_384.0
+  tuner
+}
+
+test "a forced move restarts the test with its own visit, and loses nothing" {
+  var tuner = almost_even()
+  expect tuner.propose("b", 0.0, forced)
+  for bin in ["a", "b"] { expect tuner.visits(bin) == 2 and tuner.penalty(bin) == 2.0 }
+  expect tuner.test_visits("a") == 0 and tuner.test_visits("b") == 1
+  expect tuner.longest_tour() == 3
+
+  for bin in ["b", "a", "a"] {
+    expect tuner.step() == 1.0
+    expect tuner.propose(bin, 0.0)
+  }
+
+  expect tuner.step() == 0.5
+}
+
+test "no finite log ratio makes a forced move" {
+  var tuner = almost_even()
+  expect tuner.propose("b", 0.0, each(1e308, F64.max_value()))
+  expect tuner.step() == 0.5
+}
+
+test "a forced move can discover a bin" {
+  var tuner = almost_even()
+  expect tuner.propose("b", 0.0, 1e308)
+  expect tuner.propose("c", 1.0, forced)
+  expect tuner.visits("c") == 1 and tuner.test_visits("c") == 1 and tuner.penalty("c") == 2.5
+  expect tuner.step() == 0.5
+}
+
+test "a proposal that fails isn't a forced move" {
+  var tuner = just_settled()
+  expect tuner.propose("a", 2.0, forced) fails :random_out_of_range
+  expect tuner.is_settled()
+}
+
+test "a forced move unsettles tuning until the test passes again, even if it stays in its bin" {
+  var tuner = just_settled()
+  expect tuner.propose("a", 0.0, forced)
+  expect tuner.step() == 1.0 / 16_384.0 and tuner.test_visits("a") == 1
+
+  for _ in 0..16_383 {
+    expect not tuner.is_settled()
+    expect tuner.propose("a", 0.0)
+  }
+
+  expect tuner.is_settled() and tuner.step() == 1.0 / 32_768.0
+}
+
+test "a forced move's own visit can pass the new test" {
+  var tuner = Tuner<Text>.new("a", Options { min_visits: 1 })
+  expect tuner.propose("a", 0.0, forced)
+  expect tuner.step() == 0.5 and tuner.test_visits("a") == 0
+}
