@@ -50,6 +50,8 @@ pub type Tuner<Bin: Key + Copy + Owned> {
   position: Size,        // The position of the bin that the walk is in.
   inverse_step: Size,
   has_passed_since_discovery: Bool,
+  // The tallies just before the last forced move. It's empty if there has been none.
+  tallies_before_forced_move: ProofOnly<Map<Bin, Tally>>,
 }
   claim @histogram.counts.size == @tallies.size and @position < @tallies.size
   claim @tours.waits.size == @tallies.size
@@ -62,6 +64,10 @@ pub type Tuner<Bin: Key + Copy + Owned> {
   // These keep each step exact, and each penalty from overflowing.
   claim @inverse_step.is_power_of_two()
   claim every _, tally in @tallies { tally.penalty <= @proposals * penalties.one }
+  // No visit from before the last forced move counts toward the test that's under way, or toward a
+  // pass that can settle tuning.
+  claim every bin: Bin { @test_visits(bin) <= @visits_since_forced_move(bin) }
+  claim if @has_passed_since_discovery { @has_enough_visits_since_forced_move() }
 
 // Starts tuning a walk that's in the bin `start`, with a step of 1.
 pub fn Tuner.new(start: Bin, options: Options = Options {}) -> Tuner<Bin> {
@@ -69,6 +75,7 @@ pub fn Tuner.new(start: Bin, options: Options = Options {}) -> Tuner<Bin> {
   claim identical(result.options, options) and not result.has_passed_since_discovery
   claim result.bins() == [start] and result.visits(start) == 0 and result.test_visits(start) == 0
   claim result.longest_tour() == 0 and result.tours.under_way == [] and result.tours.waits == [0]
+  claim result.tallies_before_forced_move.is_empty()
 
   var tallies = Map<Bin, Tally>()
   tallies[start] = Tally { penalty: 0, visits: 0 }
@@ -81,6 +88,7 @@ pub fn Tuner.new(start: Bin, options: Options = Options {}) -> Tuner<Bin> {
     position: 0,
     inverse_step: 1,
     has_passed_since_discovery: false,
+    tallies_before_forced_move: proof_only(Map()),
   }
 }
 
@@ -94,6 +102,8 @@ pub fn Tuner.propose(edit self, to: Bin, random: F64, log_ratio: F64 = 0.0) -> B
     fails InvalidProposal {
   spec before = old self
   spec discovers = not before.tallies.has(to) and log_ratio != -F64.infinity()
+  spec forces = log_ratio == F64.infinity()
+  spec disrupts = discovers or forces
 
   claim succeeds == acceptance.is_valid(random, log_ratio)
   claim (fails :random_out_of_range) == not (0.0 <= random <= 1.0)
@@ -111,7 +121,7 @@ pub fn Tuner.propose(edit self, to: Bin, random: F64, log_ratio: F64 = 0.0) -> B
 
   claim if succeeds { @has_one_more_visit_than(before) }
   claim if succeeds { @has_one_more_penalty_than(before) }
-  claim if succeeds { @has_tested_visit(before, discovers) }
+  claim if succeeds { @has_tested_visit(before, disrupts) }
   claim if succeeds { @has_waited_one_more_than(before) }
   claim if succeeds {
     @tours.has_extended_tour(before.tours, @position, @bins().size)
@@ -121,13 +131,20 @@ pub fn Tuner.propose(edit self, to: Bin, random: F64, log_ratio: F64 = 0.0) -> B
   claim if succeeds {
     @has_passed_since_discovery
       == (@inverse_step > before.inverse_step
-        or (before.has_passed_since_discovery and not discovers))
+        or (before.has_passed_since_discovery and not disrupts))
+  }
+
+  claim if succeeds {
+    every bin: Bin {
+      earlier = if forces { 0 } else { before.visits_since_forced_move(bin) }
+      @visits_since_forced_move(bin) == earlier + Int(bin == @current())
+    }
   }
 
   // The counts that a user sees are those since the test last restarted.
   claim if succeeds {
     every bin: Bin {
-      earlier = if discovers { 0 } else { before.test_visits(bin) }
+      earlier = if disrupts { 0 } else { before.test_visits(bin) }
       has_passed = @inverse_step > before.inverse_step
       @test_visits(bin) == if has_passed { 0 } else { earlier + Int(bin == @current()) }
     }
@@ -146,7 +163,7 @@ pub fn Tuner.propose(edit self, to: Bin, random: F64, log_ratio: F64 = 0.0) -> B
   }
 
   claim if succeeds and @inverse_step == before.inverse_step {
-    @is_settled() == (before.is_settled() and not discovers and @is_step_fine_enough())
+    @is_settled() == (before.is_settled() and not disrupts and @is_step_fine_enough())
   }
 
   claim if succeeds {
@@ -160,6 +177,7 @@ pub fn Tuner.propose(edit self, to: Bin, random: F64, log_ratio: F64 = 0.0) -> B
   }
 
   acceptance.validate(random, log_ratio)
+  if log_ratio == F64.infinity() { @tallies_before_forced_move = proof_only(@tallies) }
 
   // An impossible move discovers nothing, since a bin with no way in would fail the test forever.
   target = if acceptance.is_possible(log_ratio) { @find_or_discover(to) } else { @position }
@@ -252,6 +270,9 @@ pub fn Tuner.is_settled(self) -> Bool {
   claim if result {
     every wait in @tours.waits { 100 * wait <= 8 * @tallies.size * @inverse_step }
   }
+
+  // A walk can't settle on the strength of where its forced moves put it.
+  claim if result { @has_enough_visits_since_forced_move() }
 
   @has_passed_since_discovery
     and @step() <= @options.final_step
@@ -400,16 +421,29 @@ spec fn Tuner.has_gone_unvisited(self, position: Int, proposals: Int) -> Bool {
   @tours.waits[position] >= proposals or @tallies.values()[position].visits == 0
 }
 
+// A bin's visits since the last forced move, including that move's own, or else since tuning began.
+spec fn Tuner.visits_since_forced_move(self, bin: Bin) -> Int {
+  @visits(bin) - (@tallies_before_forced_move.get(bin)?.visits else 0)
+}
+
+// Since the last forced move, every known bin has had as many visits as a pass at the previous step
+// needs.
+spec fn Tuner.has_enough_visits_since_forced_move(self) -> Bool {
+  every bin, _ in @tallies {
+    @visits_since_forced_move(bin) >= max(@options.min_visits, @inverse_step / 2)
+  }
+}
+
 // The step is at most known bins / (25 * the longest tour).
 spec fn Tuner.is_step_fine_enough(self) -> Bool {
   25 * @longest_tour() <= @tallies.size * @inverse_step
 }
 
-// The test has judged the visits so far, or only the latest after a discovery. If they were even,
-// the step has halved and the test has restarted. Otherwise the step is the same.
-spec fn Tuner.has_tested_visit(self, before: Tuner<Bin>, discovers: Bool) -> Bool {
+// The test has judged the visits so far, or only the latest after a discovery or a forced move. If
+// they were even, the step has halved and the test has restarted. Otherwise the step is the same.
+spec fn Tuner.has_tested_visit(self, before: Tuner<Bin>, disrupts: Bool) -> Bool {
   judged = range_list(0, @tallies.size).map(position => {
-    earlier = if discovers { 0 } else { before.histogram.counts.get(position) else 0 }
+    earlier = if disrupts { 0 } else { before.histogram.counts.get(position) else 0 }
     earlier + Int(position == @position)
   })
 

@@ -16,12 +16,18 @@ data Model {
 fn Model.discover(edit self, color: Color) -> Int {
   if @rows.find_where(row => row.color == color) is some(index) { return index }
   @rows.push(Row { color, penalty: @rows[@at].penalty })
-  for edit row in @rows { row.test_visits = 0 }
-  @has_passed = false
+  @start_test_afresh()
   @rows.size - 1
 }
 
+fn Model.start_test_afresh(edit self) {
+  for edit row in @rows { row.test_visits = 0 }
+  @has_passed = false
+}
+
 fn Model.propose(edit self, color: Color, random: F64, log_ratio: F64) -> Bool {
+  if log_ratio == F64.infinity() { @start_test_afresh() }
+
   var is_accepted = false
   if log_ratio != -F64.infinity() {
     to = @discover(color)
@@ -149,6 +155,7 @@ table Ratio  | log: F64 {
   unlikely   | -1.5
   level      | 0.0
   likely     | 0.75
+  huge       | F64.max_value()
   forced     | F64.infinity()
 }
 
