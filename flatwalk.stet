@@ -49,7 +49,7 @@ pub type Tuner<Bin: Key + Copy + Owned> {
   tours: Tours,          // So does this.
   position: Size,        // The position of the bin that the walk is in.
   inverse_step: Size,
-  has_passed_since_discovery: Bool,
+  has_passed_since_disruption: Bool,  // A disruption is a discovery or a forced move.
   // The tallies just before the last forced move. It's empty if there has been none.
   tallies_before_forced_move: ProofOnly<Map<Bin, Tally>>,
 }
@@ -67,12 +67,12 @@ pub type Tuner<Bin: Key + Copy + Owned> {
   // No visit from before the last forced move counts toward the test that's under way, or toward a
   // pass that can settle tuning.
   claim every bin: Bin { @test_visits(bin) <= @visits_since_forced_move(bin) }
-  claim if @has_passed_since_discovery { @has_enough_visits_since_forced_move() }
+  claim if @has_passed_since_disruption { @has_enough_visits_since_forced_move() }
 
 // Starts tuning a walk that's in the bin `start`, with a step of 1.
 pub fn Tuner.new(start: Bin, options: Options = Options {}) -> Tuner<Bin> {
   claim result.current() == start and result.proposals == 0 and result.inverse_step == 1
-  claim identical(result.options, options) and not result.has_passed_since_discovery
+  claim identical(result.options, options) and not result.has_passed_since_disruption
   claim result.bins() == [start] and result.visits(start) == 0 and result.test_visits(start) == 0
   claim result.longest_tour() == 0 and result.tours.under_way == [] and result.tours.waits == [0]
   claim result.tallies_before_forced_move.is_empty()
@@ -87,7 +87,7 @@ pub fn Tuner.new(start: Bin, options: Options = Options {}) -> Tuner<Bin> {
     tours: Tours.new(),
     position: 0,
     inverse_step: 1,
-    has_passed_since_discovery: false,
+    has_passed_since_disruption: false,
     tallies_before_forced_move: proof_only(Map()),
   }
 }
@@ -97,7 +97,8 @@ pub fn Tuner.new(start: Bin, options: Options = Options {}) -> Tuner<Bin> {
 //
 // Leave out `log_ratio` if all states are equally likely, and each move is proposed as often as its
 // reverse. Otherwise it's ln(p(new) * q(new to old) / (p(old) * q(old to new))), where p is a
-// state's natural probability and q is the chance of proposing a move.
+// state's natural probability and q is the chance of proposing a move. Plus infinity forces the
+// move, which restarts the evenness test and unsettles tuning until that passes again.
 pub fn Tuner.propose(edit self, to: Bin, random: F64, log_ratio: F64 = 0.0) -> Bool
     fails InvalidProposal {
   spec before = old self
@@ -129,9 +130,9 @@ pub fn Tuner.propose(edit self, to: Bin, random: F64, log_ratio: F64 = 0.0) -> B
   }
 
   claim if succeeds {
-    @has_passed_since_discovery
+    @has_passed_since_disruption
       == (@inverse_step > before.inverse_step
-        or (before.has_passed_since_discovery and not disrupts))
+        or (before.has_passed_since_disruption and not disrupts))
   }
 
   claim if succeeds {
@@ -176,8 +177,10 @@ pub fn Tuner.propose(edit self, to: Bin, random: F64, log_ratio: F64 = 0.0) -> B
     }
   }
 
+  prove any position in 0..@tallies.size { @has_gone_unvisited(position, @tours.under_way.size) }
+
   acceptance.validate(random, log_ratio)
-  if log_ratio == F64.infinity() { @tallies_before_forced_move = proof_only(@tallies) }
+  if acceptance.is_forced(log_ratio) { @record_forced_move() }
 
   // An impossible move discovers nothing, since a bin with no way in would fail the test forever.
   target = if acceptance.is_possible(log_ratio) { @find_or_discover(to) } else { @position }
@@ -188,6 +191,7 @@ pub fn Tuner.propose(edit self, to: Bin, random: F64, log_ratio: F64 = 0.0) -> B
 
   @visit_current()
   @shrink_step_if_even()
+  prove @longest_tour() == max(before.longest_tour(), before.tours.under_way.size + 1)
   is_accepted
 }
 
@@ -201,7 +205,7 @@ pub fn Tuner.add_bin(edit self, bin: Bin) {
   } else {
     @bins() == before.bins() + [bin]
       and not @is_settled()
-      and not @has_passed_since_discovery
+      and not @has_passed_since_disruption
       and @tours.waits == before.tours.waits + [0]
       and every other: Bin { @test_visits(other) == 0 }
   }
@@ -211,15 +215,19 @@ pub fn Tuner.add_bin(edit self, bin: Bin) {
   claim @longest_tour() == before.longest_tour() and @tours.under_way == before.tours.under_way
   claim every other: Bin {
     @visits(other) == before.visits(other)
+      and @visits_since_forced_move(other) == before.visits_since_forced_move(other)
       and identical(@penalty_or_guess(other), before.penalty_or_guess(other))
   }
 
   _ = @find_or_discover(bin)
 }
 
+// These helpers are inline so that the prover follows `propose` through all of them.
+
 // Returns the bin's position.
-fn Tuner.find_or_discover(edit self, bin: Bin) -> Size {
+inline fn Tuner.find_or_discover(edit self, bin: Bin) -> Size {
   if @tallies.position(bin) is some(position) { return position }
+  @disrupt_test()
 
   // A new bin starts level with the one that it was found from. At 0, it would hold the walk until
   // its penalty had caught up.
@@ -227,12 +235,21 @@ fn Tuner.find_or_discover(edit self, bin: Bin) -> Size {
   @tallies[bin] = Tally { penalty, visits: 0 }
   @tours.add_bin()
   @histogram.add_bin()
-  @histogram.restart()
-  @has_passed_since_discovery = false
   @tallies.size - 1
 }
 
-fn Tuner.visit_current(edit self) {
+// Forced moves ignore the penalties, so they can make the visits even while those are wrong.
+inline fn Tuner.record_forced_move(edit self) {
+  @disrupt_test()
+  @tallies_before_forced_move = proof_only(@tallies)
+}
+
+inline fn Tuner.disrupt_test(edit self) {
+  @histogram.restart()
+  @has_passed_since_disruption = false
+}
+
+inline fn Tuner.visit_current(edit self) {
   @proposals += 1
   edit tally = @tallies.value_at(@position)
   tally.penalty += penalties.of_step(@inverse_step)
@@ -241,14 +258,14 @@ fn Tuner.visit_current(edit self) {
   @tours.add_visit(@position)
 }
 
-fn Tuner.shrink_step_if_even(edit self) {
+inline fn Tuner.shrink_step_if_even(edit self) {
   // With a fixed minimum, the step could shrink faster than it corrects the penalties.
   min_visits = max(@options.min_visits, @inverse_step)
   if not @histogram.passes_test(@options.evenness_percent, min_visits) { return }
 
   @inverse_step *= 2
   @histogram.restart()
-  @has_passed_since_discovery = true
+  @has_passed_since_disruption = true
 }
 
 // The penalty that the next visit adds to its bin.
@@ -258,13 +275,13 @@ pub fn Tuner.step(self) -> F64 {
   1.0 / F64(@inverse_step)
 }
 
-// Whether the evenness test has passed since the last discovery, and the step is down to both
-// `final_step` and known bins / (25 * `longest_tour`). Tuning may go on after that, and a discovery
-// or a longer tour can unsettle it. A walk that can't return to some bin never settles, so give the
-// loop a budget too.
+// Whether the evenness test has passed since the last discovery or forced move, and the step is
+// down to both `final_step` and known bins / (25 * `longest_tour`). Tuning may go on after that,
+// and a discovery, a forced move or a longer tour can unsettle it. A walk never settles if it can't
+// return to some bin, or restarts more often than the test can pass, so give the loop a budget too.
 pub fn Tuner.is_settled(self) -> Bool {
   claim result
-    == (@has_passed_since_discovery and @step() <= @options.final_step and @is_step_fine_enough())
+    == (@has_passed_since_disruption and @step() <= @options.final_step and @is_step_fine_enough())
 
   // No bin has been waiting for long enough to raise the mean penalty by over 0.08, at this step.
   claim if result {
@@ -274,7 +291,7 @@ pub fn Tuner.is_settled(self) -> Bool {
   // A walk can't settle on the strength of where its forced moves put it.
   claim if result { @has_enough_visits_since_forced_move() }
 
-  @has_passed_since_discovery
+  @has_passed_since_disruption
     and @step() <= @options.final_step
     and tours_per_unit_penalty * @tours.longest <= i128(@tallies.size) * @inverse_step
 }

@@ -26,6 +26,7 @@ pub fn validate(random: F64, log_ratio: F64) fails InvalidProposal {
 }
 
 pub fn is_possible(log_ratio: F64) -> Bool { log_ratio > -F64.infinity() }
+pub fn is_forced(log_ratio: F64) -> Bool { log_ratio == F64.infinity() }
 
 // `log_bias` is how much the bins' weights favor the move, and `log_ratio` is how much the user's
 // own model does.
@@ -45,7 +46,7 @@ pub fn accepts(log_bias: F64, log_ratio: F64, random: F64) -> Bool {
   if not is_possible(log_ratio) { return false }
 
   // The difference of two saved weights can overflow, and opposite infinities would add up to NaN.
-  if log_ratio == F64.infinity() { return true }
+  if is_forced(log_ratio) { return true }
 
   log_chance = log_bias + log_ratio
   log_chance >= 0.0 or random < log_chance.exp()
