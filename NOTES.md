@@ -15,6 +15,7 @@ None.
 9. It's never settled above the final step that I asked for, or before the evenness test has passed since the last discovery.
 10. It's never settled unless that test has passed since my last forced move, and no visit from before that move counts toward the pass.
 11. A forced move adds exactly one visit and one step of penalty, and loses nothing that was learned.
+12. The count of forced moves is exact, in tuning and in a final run.
 
 ## Other rules
 - In a final run, I may enter a bin that tuning never saw, and it has the commonest bin's weight.

@@ -10,6 +10,8 @@ import ./rules/shares { Estimate }
 pub type FinalRun<Bin: Key + Copy + Owned> {
   pub readonly weights: Weights<Bin>,
   pub readonly proposals: Size,
+  // How many of those were forced, by a `log_ratio` of plus infinity. They bias the estimates.
+  pub readonly forced_moves: Size,
   bin: Bin,
   counts: Map<Bin, Size>,
 }
@@ -20,9 +22,10 @@ pub type FinalRun<Bin: Key + Copy + Owned> {
 // Starts a run for a walk that's in the bin `start`.
 pub fn FinalRun.new(weights: Weights<Bin>, start: Bin) -> FinalRun<Bin> {
   claim identical(result.weights, weights) and result.current() == start and result.proposals == 0
+  claim result.forced_moves == 0
   claim every bin: Bin { result.visits(bin) == 0 }
 
-  FinalRun { weights, proposals: 0, bin: start, counts: Map() }
+  FinalRun { weights, proposals: 0, forced_moves: 0, bin: start, counts: Map() }
 }
 
 // Decides a move and counts a visit, as `Tuner.propose` does, but penalizes nothing.
@@ -43,6 +46,10 @@ pub fn FinalRun.propose(edit self, to: Bin, random: F64, log_ratio: F64 = 0.0) -
     every bin: Bin { @visits(bin) == before.visits(bin) + Int(bin == @current()) }
   }
 
+  claim if succeeds {
+    @forced_moves == before.forced_moves + Int(log_ratio == F64.infinity())
+  }
+
   // The frozen weights decide, whatever the run has visited so far.
   claim if succeeds {
     result == acceptance.accepts(weight_to - weight_from, log_ratio, random)
@@ -58,6 +65,7 @@ pub fn FinalRun.propose(edit self, to: Bin, random: F64, log_ratio: F64 = 0.0) -
   if is_accepted { @bin = to }
   @counts.get_or_insert(@bin, 0) += 1
   @proposals += 1
+  if acceptance.is_forced(log_ratio) { @forced_moves += 1 }
   is_accepted
 }
 

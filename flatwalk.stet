@@ -44,6 +44,8 @@ type Tally { penalty: Penalty, visits: Size }
 pub type Tuner<Bin: Key + Copy + Owned> {
   pub readonly options: Options,
   pub readonly proposals: Size,
+  // How many of those were forced, by a `log_ratio` of plus infinity.
+  pub readonly forced_moves: Size,
   tallies: Map<Bin, Tally>,
   histogram: Histogram,  // It numbers the bins by their positions in `tallies`.
   tours: Tours,          // So does this.
@@ -75,13 +77,14 @@ pub fn Tuner.new(start: Bin, options: Options = Options {}) -> Tuner<Bin> {
   claim identical(result.options, options) and not result.has_passed_since_disruption
   claim result.bins() == [start] and result.visits(start) == 0 and result.test_visits(start) == 0
   claim result.longest_tour() == 0 and result.tours.under_way == [] and result.tours.waits == [0]
-  claim result.tallies_before_forced_move.is_empty()
+  claim result.forced_moves == 0 and result.tallies_before_forced_move.is_empty()
 
   var tallies = Map<Bin, Tally>()
   tallies[start] = Tally { penalty: 0, visits: 0 }
   Tuner {
     options,
     proposals: 0,
+    forced_moves: 0,
     tallies,
     histogram: Histogram.new(),
     tours: Tours.new(),
@@ -120,6 +123,7 @@ pub fn Tuner.propose(edit self, to: Bin, random: F64, log_ratio: F64 = 0.0) -> B
     @bins() == if discovers { before.bins() + [to] } else { before.bins() }
   }
 
+  claim if succeeds { @forced_moves == before.forced_moves + Int(forces) }
   claim if succeeds { @has_one_more_visit_than(before) }
   claim if succeeds { @has_one_more_penalty_than(before) }
   claim if succeeds { @has_tested_visit(before, disrupts) }
@@ -211,6 +215,7 @@ pub fn Tuner.add_bin(edit self, bin: Bin) {
   }
 
   claim identical(@options, before.options) and @proposals == before.proposals
+  claim @forced_moves == before.forced_moves
   claim @inverse_step == before.inverse_step and @current() == before.current()
   claim @longest_tour() == before.longest_tour() and @tours.under_way == before.tours.under_way
   claim every other: Bin {
@@ -241,6 +246,7 @@ inline fn Tuner.find_or_discover(edit self, bin: Bin) -> Size {
 // Forced moves ignore the penalties, so they can make the visits even while those are wrong.
 inline fn Tuner.record_forced_move(edit self) {
   @disrupt_test()
+  @forced_moves += 1
   @tallies_before_forced_move = proof_only(@tallies)
 }
 

@@ -34,8 +34,9 @@ fn never_settles_while_restarting(seed: Int) -> Bool {
 
   tuner = walk.tuner
   report(
-    not tuner.is_settled(),
-    "endless restarts, seed {seed}: unsettled for {tuner.proposals.with_commas()} proposals",
+    not tuner.is_settled() and tuner.forced_moves == 10_000,
+    "endless restarts, seed {seed}: unsettled for {tuner.proposals.with_commas()} proposals, "
+      + "of which {tuner.forced_moves.with_commas()} were forced",
   )
 }
 

@@ -10,6 +10,7 @@ data Model {
   at: Int = 0,
   step: F64 = 1.0,
   has_passed: Bool = false,
+  forced_moves: Int = 0,
   tours: List<List<Color>> = [[]],  // The last one is under way.
 }
 
@@ -26,7 +27,10 @@ fn Model.start_test_afresh(edit self) {
 }
 
 fn Model.propose(edit self, color: Color, random: F64, log_ratio: F64) -> Bool {
-  if log_ratio == F64.infinity() { @start_test_afresh() }
+  if log_ratio == F64.infinity() {
+    @forced_moves += 1
+    @start_test_afresh()
+  }
 
   var is_accepted = false
   if log_ratio != -F64.infinity() {
@@ -77,13 +81,14 @@ fn log_weight(rows: [Row], color: Color) -> F64 {
   most
 }
 
-data ModelRun { frozen_rows: List<Row>, at: Color, path: List<Color> = [] }
+data ModelRun { frozen_rows: List<Row>, at: Color, path: List<Color> = [], forced_moves: Int = 0 }
 
 fn ModelRun.propose(edit self, color: Color, random: F64, log_ratio: F64) -> Bool {
   log_bias = log_weight(@frozen_rows, color) - log_weight(@frozen_rows, @at)
   is_accepted = random < (log_bias + log_ratio).exp()
   if is_accepted { @at = color }
   @path.push(@at)
+  if log_ratio == F64.infinity() { @forced_moves += 1 }
   is_accepted
 }
 
@@ -119,6 +124,7 @@ fn expect_weights(weights: Weights<Color>, rows: [Row]) {
 fn expect_tuner(tuner: Tuner<Color>, model: Model) {
   expect tuner.current() == model.rows[model.at].color and tuner.step() == model.step
   expect tuner.is_settled() == model.is_settled()
+  expect tuner.forced_moves == model.forced_moves
   expect tuner.longest_tour() == model.tours.map(tour => tour.size).max()
   expect tuner.bins() == model.rows.map(row => row.color)
   for row in model.rows {
@@ -140,6 +146,7 @@ fn expect_tuner(tuner: Tuner<Color>, model: Model) {
 
 fn expect_run(run: FinalRun<Color>, model: ModelRun) {
   expect run.current() == model.at and run.proposals == model.path.size
+  expect run.forced_moves == model.forced_moves
   amounts = Color.all.map(color => {
     count = model.path.count(visited => visited == color)
     Amount { color, count, exponent: -log_weight(model.frozen_rows, color) }
