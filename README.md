@@ -45,21 +45,21 @@ demo/main.stet sets a tuned walk beside a plain one and the exact answers. Build
 | `tuner.is_settled()` | Says whether you can stop tuning, by [the rule below](#when-tuning-is-settled). |
 | `tuner.estimates()` | Maps each visited bin to its natural `share`, and its `log_share` for when that's too small for a float. |
 | `tuner.freeze()` | Returns `Weights` for a final run. |
-| `tuner.step()`, `longest_tour()`, `proposals`, `current()`, `bins()`, `visits(bin)`, `test_visits(bin)`, `penalty(bin)` | Show how tuning is going. |
-| `FinalRun.new(weights, start)` | Starts a run under frozen weights. It has `propose`, `estimates`, `proposals`, `current` and `visits` too. |
+| `tuner.step()`, `longest_tour()`, `proposals`, `forced_moves`, `current()`, `bins()`, `visits(bin)`, `test_visits(bin)`, `penalty(bin)` | Show how tuning is going. |
+| `FinalRun.new(weights, start)` | Starts a run under frozen weights. It has `propose`, `estimates`, `proposals`, `forced_moves`, `current` and `visits` too. |
 | `weights.sample_weight(bin)` | Gives each visit's weight in an unbiased mean of anything else that you measure. |
 | `weights.accepts(from, to, random, log_ratio)` | Decides a move, and records nothing. |
 | `weights.log_weights`, `Weights.new(log_weights)` | Give the weights as a Map that you can save, and rebuild them. You can give it any finite numbers of your own, and only their differences matter. |
 
 ## Getting right answers
 - **Report every proposal,** even one that stays in its bin, each with a fresh random number.
-- **Pass a `log_ratio` unless states are equally likely and each move is proposed as often as its reverse.** It's ln(p(new) q(new → old) / (p(old) q(old → new))), where p is a state's natural probability and q is the chance of proposing a move. If you draw each state afresh from your generator, that's 0, so leave it out. Minus infinity refuses a move, and doesn't discover its bin. Plus infinity forces one, as for a restart, which [can ruin the estimates](#where-it-can-still-mislead).
-- **Give tuning a budget.** It never settles if the walk can't get back to a known bin. `test_visits` shows which bin that is.
+- **Pass a `log_ratio` unless states are equally likely and each move is proposed as often as its reverse.** It's ln(p(new) q(new → old) / (p(old) q(old → new))), where p is a state's natural probability and q is the chance of proposing a move. If you draw each state afresh from your generator, that's 0, so leave it out. Minus infinity refuses a move, and doesn't discover its bin. Plus infinity forces one, as for a restart, which [holds up tuning and biases a final run](#forced-moves).
+- **Give tuning a budget.** It never settles if the walk can't get back to a known bin. `test_visits` shows which bin that is. Nor does it settle if the walk restarts too often, which `forced_moves` shows.
 - **Check `is_settled()` before you use the estimates or the weights.** Earlier ones can be wrong by any factor, and a final run can't make up for that, since such weights trap it in one bin.
 - **Settled doesn't mean complete.** The shares add up to 1 over the bins that were visited. Use `add_bin` for those that you know of.
 
 ## The step and the evenness test
-The step starts at 1, and halves whenever every known bin has had enough visits since the test last restarted. Passing restarts the test, and so does discovering a bin. A bin is discovered when it's first proposed, and starts with the penalty of the bin that the walk is in.
+The step starts at 1, and halves whenever every known bin has had enough visits since the test last restarted. Passing restarts the test, and so does discovering a bin or forcing a move. A bin is discovered when it's first proposed, and starts with the penalty of the bin that the walk is in.
 
 | In `Options` | Default | Meaning |
 |-|-|-|
@@ -72,11 +72,22 @@ A proposal takes constant time, amortized. We measured about 40 ns with a thousa
 ## When tuning is settled
 A *tour* lasts until every known bin has had a visit, and then the next one begins. `longest_tour()` is the most proposals that any tour has taken, including the one that's under way.
 
-**Tuning is settled when the evenness test has passed since the last discovery, and**
+**Tuning is settled when the evenness test has passed since the last discovery or forced move, and**
 
     step <= min(final_step, known bins / (25 * longest tour))
 
-While a bin waits for a visit, the others' penalties grow and its estimate falls. The second limit means that even the longest tour would add only 0.04 to the mean penalty. If you go on tuning, a discovery or a longer tour can unsettle it again.
+While a bin waits for a visit, the others' penalties grow and its estimate falls. The second limit means that even the longest tour would add only 0.04 to the mean penalty. If you go on tuning, a discovery, a forced move or a longer tour can unsettle it again.
+
+### Forced moves
+A *forced move* is a valid proposal whose `log_ratio` is plus infinity, even if it stays in its bin or would have been accepted anyway. A tuner and a final run each count theirs in `forced_moves`, starting from 0.
+
+In tuning, a forced move restarts the evenness test, and its own visit is the first of the new test. Like any other proposal, it adds one visit and one step of penalty, and counts in tours. Nothing that was learned is lost.
+
+That rule doesn't get right estimates from a walk that keeps restarting:
+- **A walk that restarts more often than the test can pass never settles.** With default options, the last pass needs a gap between restarts of at least 8,192 proposals for each bin. For the 30 coins above, that's about 254,000.
+- **Early restarts can make settling much slower, even once they stop.** The 30 coins settle in about 0.8 million proposals. With a restart at every 100th of the first million, they took about 1.8 million, and at every 10th, 36 to 75 million.
+- **Forced moves bias a final run, so check that its `forced_moves` is 0.** With good weights and a restart at every 100th proposal, the share of 30 heads was about 40 times too small. `weights.accepts` keeps no count.
+- **No finite `log_ratio` makes a forced move,** however large it is. If you report restarts with 1e308, tuning can settle with wrong estimates, and the count stays at 0.
 
 ### What it costs
 Settling takes at least about 1 / `final_step` proposals for each bin, so the textbook's 1e-8 is seldom worth it. It takes about 25 to 100 times the longest tour, if that's more. For a bin that comes up once in N fresh draws, that's about 100 N to 1,000 N.
@@ -92,7 +103,6 @@ Settling takes at least about 1 / `final_step` proposals for each bin, so the te
 - **It can't wait for a bin that was never proposed or declared.** A walk that knows only one bin settles after about 17,000 proposals, probably before it has met a 1 in 100,000 case.
 - **It sees only bins.** If a bin has a part that the walk hasn't got to yet, or seldom leaves, the tours can be short while the estimates are wrong.
 - **It judges by the walk so far.** If you change your generator, start a new tuner. And one long stall is never forgotten, so it makes settling slower than the rest of the walk needs.
-- **It trusts forced moves.** They have to be much rarer than the walk's own trips to its rarest bin. With a bin that's 1 in 12,000, a restart once in 10,000 proposals gave settled estimates that were 2,000 to 10^47 times too small.
 - **A late bin's estimate can lag.** If a very common bin becomes known when the step is already fine, the others can be about 1.6 times too large when tuning first settles again.
 - **The estimates are still random.** The worst of them is typically off by about 15%, and an unlucky run can be off by a factor of 2. For more accuracy, use a longer final run or a smaller `final_step`. At 1e-6, the estimate of 60 heads is typically off by 2%.
 
@@ -104,14 +114,17 @@ These hold for calls that return, and for two types of bin: Int, and a record th
 - Otherwise it adds exactly one visit: to the proposed bin if it's accepted, and otherwise to the bin that the walk stayed in.
 - A `log_ratio` of minus infinity is always refused, and plus infinity is always accepted.
 - Any other move is accepted exactly when x >= 0 or `random` < exp(x). In tuning, x is `log_ratio` plus the fall in penalty. In a final run or `weights.accepts`, it's `log_ratio` plus the rise in log weight.
+- `forced_moves` starts at 0, and rises by one exactly when a valid proposal has a `log_ratio` of plus infinity.
 
 **Tuning:**
 - A proposal adds exactly one step to the penalty of the bin that the walk ends up in, and leaves the others alone. Penalties are kept exactly, so no step is lost, however fine it is. Decisions, weights and estimates round only their differences.
 - A proposal halves the step if all known bins then meet the evenness test, and otherwise leaves it alone. The step is never less than 1 / (proposals + 1).
 - `test_visits` counts each bin's visits since the test last restarted.
 - Discovering a bin restarts the test, and keeps the step, the penalties and the total visits.
+- A forced move restarts the test too, with its own visit as the first. All that's said here of a proposal holds for it as well.
 - A tour ends exactly when every known bin has had a visit in it, and `longest_tour()` is the length of the longest. It only grows to n if some known bin had no visit in the n - 1 proposals before.
-- Tuning is settled exactly when the rule above holds, with the options that you gave. So it's never settled above `final_step`, or before the evenness test has passed since the last discovery.
+- Tuning is settled exactly when the rule above holds, with the options that you gave. So it's never settled above `final_step`, or before the evenness test has passed since the last discovery or forced move.
+- No visit from before the last forced move counts toward that pass. Once settled, every known bin has had at least `min_visits` since that move, counting the move's own, and at least 1 / (2 × step).
 - It's never settled while a known bin has been waiting for a visit for more than 0.08 × known bins / step proposals.
 
 **Weights:**
