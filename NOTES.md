@@ -16,6 +16,10 @@ None.
 10. It's never settled unless that test has passed since my last forced move, and no visit from before that move counts toward the pass.
 11. A forced move adds exactly one visit and one step of penalty, and loses nothing that was learned.
 12. The count of forced moves is exact, in tuning and in a final run.
+13. However often I save and load, every later answer is exactly what it would have been without stopping.
+14. Whatever loads keeps every rule that a tuner or a final run always keeps.
+15. Loading fails with a reason for a save that's cut short, has bytes added or any one byte changed, or is of the other kind. No bytes crash it.
+16. Pooling counts each visit of each listed run exactly once, and never mixes different weights or takes a run with a forced move.
 
 ## Other rules
 - In a final run, I may enter a bin that tuning never saw, and it has the commonest bin's weight.
