@@ -3,7 +3,9 @@
 
 must only panic explicitly
 
+import bytes { Anywhere, Bytes }
 import ./rules/acceptance { InvalidProposal }
+import ./rules/envelope { InvalidSave }
 import ./rules/frozen { Weights }
 import ./rules/shares { Estimate }
 
@@ -17,6 +19,8 @@ pub type FinalRun<Bin: Key + Copy + Owned> {
 }
   claim @proposals == @counts.values().sum()
   claim every _, count in @counts { count > 0 }
+  claim @forced_moves <= @proposals
+  claim @proposals == 0 or @counts.has(@bin)
   claim every pub method { identical(@weights, old @weights) }
 
 // Starts a run for a walk that's in the bin `start`.
@@ -92,4 +96,54 @@ pub fn FinalRun.estimates(self) -> Map<Bin, Estimate> {
   logs = bins.map(bin => (bin, F64(@visits(bin)).ln() - (@weights.log_weight(bin) - least)))
   prove logs.map(pair => pair.0) == bins
   shares.from_logs(logs)
+}
+
+// All that a save holds. Nothing in it is trusted until `load` has checked it.
+data SavedRun<Bin: Key + Copy + Owned> {
+  log_weights: Map<Bin, F64>,
+  proposals: Size,
+  forced_moves: Size,
+  bin: Bin,
+  counts: Map<Bin, Size>,
+}
+
+SavedRun<Bin: Key + Copy + Owned + Bytes<For>> is Bytes { is_saved = true }
+
+// Returns bytes for `load`. It can only fail if the bin's type contains itself.
+pub fn FinalRun.save<Bin: Key + Copy + Owned + Bytes<Anywhere>>(self) -> List<u8> fails TooDeep {
+  var contents = List<u8>()
+  bytes.encode_deep_to(@to_saved(), edit contents)
+  envelope.wrap(:final_run, contents)
+}
+
+// Returns a run that goes on exactly as the one that was saved would have.
+pub fn FinalRun.load<Bin: Key + Copy + Owned + Bytes<Anywhere>>(save: [u8]) -> FinalRun<Bin>
+    fails InvalidSave {
+  claim if succeeds { envelope.is_intact(:final_run, save) }
+
+  saved = bytes.try_decode<SavedRun<Bin>>(envelope.open(:final_run, save)) else fail :unreadable
+  saved.to_run() else fail :inconsistent
+}
+
+fn FinalRun.to_saved(self) -> SavedRun<Bin> {
+  SavedRun {
+    log_weights: @weights.log_weights,
+    proposals: @proposals,
+    forced_moves: @forced_moves,
+    bin: @bin,
+    counts: @counts,
+  }
+}
+
+// Returns none if the numbers contradict each other.
+fn SavedRun.to_run(take self) -> FinalRun<Bin>? {
+  SavedRun { log_weights, proposals, forced_moves, bin, counts } = take self
+  is_consistent = proposals == counts.values().sum(count => i128(count))
+    and counts.all((_, count) => count > 0)
+    and forced_moves <= proposals
+    and (proposals == 0 or counts.has(bin))
+  if not is_consistent { return none }
+
+  weights = Weights.new(log_weights) catch _ { return none }
+  FinalRun { weights, proposals, forced_moves, bin, counts }
 }

@@ -28,3 +28,27 @@ test "huge log weights don't round away the visits" {
   for bin in [0, 1, 1, 1] { expect run.propose(bin, 0.5) }
   expect run.estimates()[1].share.is_near(0.75, 1e-12)
 }
+
+// The checksum is right, so only the contents can make this fail.
+fn load_forged(saved: SavedRun<Int>) -> FinalRun<Int> {
+  FinalRun<Int>.load(envelope.wrap(:final_run, bytes.encode(saved)))
+}
+
+test "a run that contradicts itself doesn't load" {
+  var run = FinalRun.new(Weights.new(Map.of_pairs([(0, 0.0), (1, 1.0)])), 0)
+  for bin in [0, 1, 1] { expect run.propose(bin, 0.0) }
+  saved = run.to_saved()
+  expect load_forged(saved).to_saved() == saved
+
+  forged = each(
+    SavedRun { ..saved, proposals: 2 },
+    SavedRun { ..saved, proposals: 4 },
+    SavedRun { ..saved, forced_moves: 4 },
+    SavedRun { ..saved, bin: 2 },
+    SavedRun { ..saved, counts: Map.of_pairs([(0, 0), (1, 3)]) },
+    SavedRun { ..saved, counts: Map.of(List.filled_by(256, bin => bin), bin => (bin, 1 << 56)) },
+    SavedRun { ..saved, log_weights: Map.of_pairs([(0, F64.nan())]) },
+    SavedRun { ..saved, log_weights: Map.of_pairs([(0, F64.infinity())]) },
+  )
+  expect load_forged(forged) fails :inconsistent
+}

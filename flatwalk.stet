@@ -8,6 +8,7 @@ must only panic explicitly
 
 import ./final_run
 import ./rules/acceptance
+import ./rules/envelope
 import ./rules/evenness { Histogram }
 import ./rules/frozen
 import ./rules/penalties { Penalty }
@@ -17,6 +18,7 @@ import ./rules/tours { Tours }
 pub type Estimate = shares.Estimate
 pub type FinalRun<Bin: Key + Copy + Owned> = final_run.FinalRun<Bin>
 pub type InvalidProposal = acceptance.InvalidProposal
+pub type InvalidSave = envelope.InvalidSave
 pub type Percent = evenness.Percent
 pub type WeightNotFinite = frozen.WeightNotFinite
 pub type Weights<Bin: Key + Copy + Owned> = frozen.Weights<Bin>

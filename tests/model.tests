@@ -174,6 +174,7 @@ type Action =
   | sweep(u8, u8)
   | start_run(Color)
   | propose_in_run(List<(Color, u8, Ratio)>)
+  | reload_run
 
 type Few = Int where 0 <= it <= 3
 
@@ -216,6 +217,8 @@ test "the tuner and its final runs agree with the model" (
         random = F64(draw) / 256.0
         expect run.propose(color, random, ratio.log) == model_run.propose(color, random, ratio.log)
       }
+      // The model never stops.
+      :reload_run => run = FinalRun<Color>.load(run.save())
     }
 
     expect_tuner(tuner, model)
