@@ -6,6 +6,9 @@ pub module
 
 must only panic explicitly
 
+part saved_tuner
+
+import bytes { Anywhere, Bytes }
 import ./final_run
 import ./rules/acceptance
 import ./rules/envelope
@@ -41,7 +44,7 @@ pub data Options {
 const tours_per_unit_penalty = 25
 
 // Up to a constant, a bin's penalty tends to the log of how common it naturally is.
-type Tally { penalty: Penalty, visits: Size }
+data Tally { penalty: Penalty, visits: Size }
 
 pub type Tuner<Bin: Key + Copy + Owned> {
   pub readonly options: Options,
@@ -409,6 +412,22 @@ pub fn Tuner.penalty(self, bin: Bin) -> F64? {
 
   tally = try @tallies.get(bin)
   penalties.to_float(tally.penalty)
+}
+
+// Returns bytes for `load`. It can only fail if the bin's type contains itself.
+pub fn Tuner.save<Bin: Key + Copy + Owned + Bytes<Anywhere>>(self) -> List<u8> fails TooDeep {
+  var contents = List<u8>()
+  bytes.encode_deep_to(@to_saved(), edit contents)
+  envelope.wrap(:tuner, contents)
+}
+
+// Returns a tuner that goes on exactly as the one that was saved would have.
+pub fn Tuner.load<Bin: Key + Copy + Owned + Bytes<Anywhere>>(save: [u8]) -> Tuner<Bin>
+    fails InvalidSave {
+  claim if succeeds { envelope.is_intact(:tuner, save) }
+
+  saved = bytes.try_decode<SavedTuner<Bin>>(envelope.open(:tuner, save)) else fail :unreadable
+  saved.to_tuner() else fail :inconsistent
 }
 
 // The claims above are written in these terms.

@@ -170,3 +170,102 @@ test "half a million bins are discovered, and pass the test" {
   expect tuner.step() == 0.5
   expect tuner.estimates().size == bins.size and tuner.freeze().log_weights.size == bins.size
 }
+
+// The checksum is right, so only the contents can make this fail.
+fn load_forged(saved: SavedTuner<Int>) -> Tuner<Int> {
+  Tuner<Int>.load(envelope.wrap(:tuner, bytes.encode(saved)))
+}
+
+test "every tuner that's a few calls old loads as it was saved" {
+  options = Options { min_visits: each(0, 1, 2), evenness_percent: each(0, 100) }
+  var tuners = Map<List<u8>, Tuner<Int>>()
+  tuners[Tuner.new(0, options).save()] = Tuner.new(0, options)
+  for _ in 0..6 {
+    var next = Map<List<u8>, Tuner<Int>>()
+    for save, tuner in tuners {
+      expect Tuner<Int>.load(save).save() == save
+      for bin in 0..3 {
+        var added = copy tuner
+        added.add_bin(bin)
+        next[added.save()] = added
+        for log_ratio in [-F64.max_value(), F64.max_value(), F64.infinity()] {
+          var moved = copy tuner
+          _ = moved.propose(bin, 0.5, log_ratio)
+          next[moved.save()] = moved
+        }
+      }
+    }
+
+    tuners = next
+  }
+}
+
+fn with_penalty(take saved: SavedTuner<Int>, bin: Int, penalty: Penalty) -> SavedTuner<Int> {
+  saved.tallies[bin].penalty = penalty
+  saved
+}
+
+test "a tuner that contradicts itself doesn't load" {
+  var tuner = Tuner.new(0, eager)
+  for bin in [1, 2] { tuner.add_bin(bin) }
+  unused = tuner.to_saved()
+  tuner.steer([0, 1, 2, 0, 1, 2, 0, 1, 1])
+  saved = tuner.to_saved()
+  expect saved.test_visits == [1, 2, 0] and saved.inverse_step == 2 and saved.tour_length == 3
+  expect load_forged(saved).to_saved() == saved and load_forged(unused).to_saved() == unused
+
+  forged = each(
+    SavedTuner { ..unused, tallies: Map(), test_visits: [], is_missing_from_tour: [] },
+    SavedTuner { ..unused, position: 1 },
+    SavedTuner { ..saved, position: 3 },
+    SavedTuner { ..saved, proposals: 8 },
+    SavedTuner { ..saved, proposals: 10, longest_tour: 4 },
+    SavedTuner { ..saved, forced_moves: 10 },
+    SavedTuner { ..saved, inverse_step: 0 },
+    SavedTuner { ..saved, inverse_step: 3 },
+    SavedTuner { ..saved, inverse_step: 8 },
+    SavedTuner { ..saved, options: Options { min_visits: 3 } },
+    with_penalty(saved, 0, 4 * penalties.one),
+    with_penalty(saved, 1, penalties.one),
+    with_penalty(saved, 1, 3 * penalties.one + 1),
+    with_penalty(saved, 1, 10 * penalties.one),
+    SavedTuner { ..saved, test_visits: [1, 2] },
+    SavedTuner { ..saved, test_visits: [1, 3, 0] },
+    SavedTuner { ..saved, test_visits: [1, 0, 0] },
+    SavedTuner { ..saved, test_visits: [1, 5, 0], has_passed_since_disruption: false },
+    SavedTuner { ..saved, longest_tour: 2 },
+    SavedTuner { ..saved, longest_tour: 10 },
+    SavedTuner { ..saved, longest_tour: 9, tour_length: 1 },
+    SavedTuner { ..saved, longest_tour: 9, tour_length: 8 },
+    SavedTuner { ..saved, is_missing_from_tour: [false, false] },
+    SavedTuner { ..saved, is_missing_from_tour: [false, false, false] },
+    SavedTuner { ..saved, is_missing_from_tour: [false, true, true] },
+  )
+  expect load_forged(forged) fails :inconsistent
+}
+
+test "a tuner doesn't load with a pass that didn't halve its step" {
+  var tuner = Tuner.new(0)
+  tuner.steer([0, 0])
+  saved = SavedTuner { ..tuner.to_saved(), options: eager }
+  forged = each(saved, SavedTuner { ..saved, test_visits: [0], has_passed_since_disruption: true })
+  expect load_forged(forged) fails :inconsistent
+}
+
+test "a tuner that loads from edited contents goes on working" {
+  var original = Tuner.new(0, eager)
+  original.steer([0, 1, 2, 0, 1, 2, 0, 1, 1])
+  var contents = bytes.encode(original.to_saved())
+  at = each(0..contents.size)
+  for byte in 0..256 {
+    contents[at] = u8(byte)
+    var tuner = Tuner<Int>.load(envelope.wrap(:tuner, contents)) catch _ { continue }
+    for bin in [2, 0, 2, 1, 3] {
+      tuner.steer([bin])
+      tuner = Tuner<Int>.load(tuner.save())
+    }
+
+    expect tuner.proposals == tuner.bins().sum(bin => tuner.visits(bin))
+    expect tuner.estimates().values().sum(estimate => estimate.share).is_near(1.0, 1e-12)
+  }
+}

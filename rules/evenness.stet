@@ -33,6 +33,16 @@ pub fn Histogram.new() -> Histogram {
   Histogram { counts: [0], total: 0, visited: [], laggard: 0 }
 }
 
+// Goes on from saved counts. Its other fields only make the test faster, so they needn't be saved.
+pub fn Histogram.resume(take counts: List<Size>) -> Histogram {
+  proved require counts.size > 0 and counts.sum() <= Size.largest()
+
+  claim result.counts == old counts
+
+  visited = List.filled_by(counts.size, bin => Size(bin)).filter(bin => counts[bin] > 0)
+  Histogram { total: counts.sum(), counts, visited, laggard: 0 }
+}
+
 pub fn Histogram.add_bin(edit self) {
   claim @counts == old @counts + [0]
 

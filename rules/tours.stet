@@ -6,8 +6,8 @@ must only panic explicitly
 pub type Tours {
   // The most visits that any tour has taken, including the one that's under way.
   pub readonly longest: Size,
-  length: Size,            // The visits in this tour so far.
-  is_missing: List<Bool>,  // For each bin, whether this tour has yet to visit it.
+  pub readonly length: Size,            // The visits in this tour so far.
+  pub readonly is_missing: List<Bool>,  // For each bin, whether this tour has yet to visit it.
   missing_count: Size,
   // The bin of each visit in the tour that's under way.
   pub readonly under_way: ProofOnly<List<Size>>,
@@ -35,6 +35,32 @@ pub fn Tours.new() -> Tours {
     length: 0,
     under_way: proof_only([]),
     waits: proof_only([0]),
+  }
+}
+
+// Goes on from a saved tour, or returns none if its numbers contradict each other.
+pub fn Tours.resume(longest: Size, length: Size, is_missing: List<Bool>) -> Tours? {
+  claim if result is some(tours) {
+    tours.longest == longest
+      and tours.length == length
+      and tours.is_missing == is_missing
+      and every bin, wait in tours.waits { tours.under_way.has(bin) or wait == length }
+  }
+
+  missing_count = is_missing.count(is_awaited => is_awaited)
+  seen_count = is_missing.size - missing_count
+  if missing_count == 0 or not (seen_count <= length <= longest) { return none }
+  if seen_count == 0 and length > 0 { return none }
+
+  // A save doesn't have the order of the visits, so the proofs go on from one that fits it.
+  spec seen = range_list(0, is_missing.size).filter(bin => not is_missing[bin])
+  Tours {
+    longest,
+    length,
+    is_missing,
+    missing_count,
+    under_way: proof_only(seen + range_list(seen_count, length).map(_ => seen[0])),
+    waits: proof_only(is_missing.map(is_awaited => if is_awaited { length } else { 0 })),
   }
 }
 

@@ -174,6 +174,7 @@ type Action =
   | sweep(u8, u8)
   | start_run(Color)
   | propose_in_run(List<(Color, u8, Ratio)>)
+  | reload_tuner
   | reload_run
 
 type Few = Int where 0 <= it <= 3
@@ -218,6 +219,7 @@ test "the tuner and its final runs agree with the model" (
         expect run.propose(color, random, ratio.log) == model_run.propose(color, random, ratio.log)
       }
       // The model never stops.
+      :reload_tuner => tuner = Tuner<Color>.load(tuner.save())
       :reload_run => run = FinalRun<Color>.load(run.save())
     }
 

@@ -1,10 +1,68 @@
 // To reload is to save, load, and go on with the loaded one.
 import bytes { Bytes }
-import flatwalk { FinalRun, Weights }
+import flatwalk { FinalRun, Options, Tuner, Weights }
 
 const forced = F64.infinity()
 
+fn reload(edit tuner: Tuner<Text>) { tuner = Tuner<Text>.load(tuner.save()) }
 fn reload_run(edit run: FinalRun<Text>) { run = FinalRun<Text>.load(run.save()) }
+
+// One more visit to b would pass the evenness test.
+fn almost_even() -> Tuner<Text> {
+  var tuner = Tuner<Text>.new("a", Options { min_visits: 2 })
+  tuner.add_bin("b")
+  for bin in ["a", "a", "b"] { expect tuner.propose(bin, 0.0) }
+  tuner
+}
+
+test "a loaded tuner goes on with the test that was under way, and leaves the original alone" {
+  original = almost_even()
+  var tuner = Tuner<Text>.load(original.save())
+  expect tuner.current() == "b" and tuner.step() == 1.0 and tuner.options == original.options
+  expect tuner.visits("a") == 2 and tuner.test_visits("a") == 2 and tuner.penalty("a") == 2.0
+  expect tuner.visits("b") == 1 and tuner.test_visits("b") == 1 and tuner.penalty("b") == 1.0
+  expect tuner.propose("b", 0.0)
+  expect tuner.step() == 0.5
+  expect original.proposals == 3 and original.step() == 1.0
+}
+
+test "a loaded tuner has its bins in order, and goes on with the tour that was under way" {
+  var tuner = Tuner<Text>.new("a")
+  for bin in ["c", "b"] { tuner.add_bin(bin) }
+  for bin in ["a", "b", "b"] { expect tuner.propose(bin, 0.0) }
+  reload(edit tuner)
+  expect tuner.bins() == ["a", "c", "b"] and not tuner.estimates().has("c")
+  expect tuner.longest_tour() == 3
+  for _ in 0..2 {
+    expect tuner.propose("c", 0.0)
+    expect tuner.longest_tour() == 4
+  }
+}
+
+test "loading neither settles nor unsettles a tuner" {
+  var tuner = Tuner<Text>.new("a")
+  for _ in 0..16_956 { expect tuner.propose("a", 0.0) }
+  reload(edit tuner)
+  expect tuner.is_settled() and tuner.step() == 1.0 / 16_384.0
+
+  expect tuner.propose("a", 0.0, forced)
+  for _ in 0..10_000 { expect tuner.propose("a", 0.0) }
+  reload(edit tuner)
+  expect tuner.forced_moves == 1 and tuner.test_visits("a") == 10_001
+  for _ in 0..6383 {
+    expect not tuner.is_settled()
+    expect tuner.propose("a", 0.0)
+  }
+
+  expect tuner.is_settled()
+}
+
+test "a long tour doesn't make a long save" {
+  var tuner = almost_even()
+  for _ in 0..200_000 { expect tuner.propose("b", 0.0) }
+  expect tuner.longest_tour() == 200_000
+  expect tuner.save().size <= almost_even().save().size + 32
+}
 
 fn short_run() -> FinalRun<Text> {
   var run = FinalRun.new(Weights<Text>.new(Map.of_pairs([("b", 1.5), ("a", -0.0)])), "a")
@@ -43,6 +101,17 @@ test "a final run's save doesn't load if it's damaged, or for another type of bi
   save = short_run().save()
   for damaged in damaged_copies(save) { expect FinalRun<Text>.load(damaged) fails _ }
   expect FinalRun<Int>.load(save) fails :unreadable
+}
+
+test "a tuner's save doesn't load if it's damaged, or for another type of bin" {
+  save = almost_even().save()
+  for damaged in damaged_copies(save) { expect Tuner<Text>.load(damaged) fails _ }
+  expect Tuner<Int>.load(save) fails :unreadable
+}
+
+test "a save doesn't load as the other kind" {
+  expect FinalRun<Text>.load(almost_even().save()) fails :wrong_kind
+  expect Tuner<Text>.load(short_run().save()) fails :wrong_kind
 }
 
 type Nest = core | around(Nest)
