@@ -90,10 +90,23 @@ pub fn FinalRun.estimates(self) -> Map<Bin, Estimate> {
     shares.are_from_logs(result.values(), logs)
   }
 
+  estimates_from(@weights, @counts)
+}
+
+// The visited bins and their visits, for pooling. As a method, it would be offered to users too.
+pub fn counts_of<Bin: Key + Copy + Owned>(run: FinalRun<Bin>) -> read Map<Bin, Size> { run.counts }
+
+// Divides the visits of one run, or of several, by their weights.
+pub fn estimates_from<Bin: Key + Copy + Owned>(
+  weights: Weights<Bin>,
+  counts: Map<Bin, Size>,
+) -> Map<Bin, Estimate> {
+  claim result.keys() == counts.keys()
+
   // A huge log weight would round away the visits, so measure from the least that was visited.
-  bins = @counts.keys()
-  least = bins.map(bin => @weights.log_weight(bin)).min() else return Map()
-  logs = bins.map(bin => (bin, F64(@visits(bin)).ln() - (@weights.log_weight(bin) - least)))
+  bins = counts.keys()
+  least = bins.map(bin => weights.log_weight(bin)).min() else return Map()
+  logs = bins.map(bin => (bin, F64(counts[bin]).ln() - (weights.log_weight(bin) - least)))
   prove logs.map(pair => pair.0) == bins
   shares.from_logs(logs)
 }

@@ -1,3 +1,5 @@
+import ./pooling { CannotPool, Pool }
+
 test "a final run counts each proposal, and divides the visits by the weights" {
   weights =
     Weights<Text>.new(Map.of_pairs([("common", 0.0), ("rare", F64(8).ln()), ("unseen", 9.0)]))
@@ -51,4 +53,18 @@ test "a run that contradicts itself doesn't load" {
     SavedRun { ..saved, log_weights: Map.of_pairs([(0, F64.infinity())]) },
   )
   expect load_forged(forged) fails :inconsistent
+}
+
+test "runs with more proposals than can be counted aren't pooled" {
+  counts = Map<Int, Size>.of_pairs([(0, 1 << 55)])
+  run = load_forged(SavedRun {
+    log_weights: Map(),
+    proposals: 1 << 55,
+    forced_moves: 0,
+    bin: 0,
+    counts,
+  })
+
+  expect Pool.new([run, run]).visits(0) == 1 << 56
+  expect Pool.new([run, run, run]) fails CannotPool { position: 2, reason: :too_many_proposals }
 }

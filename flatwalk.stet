@@ -10,6 +10,7 @@ part saved_tuner
 
 import bytes { Anywhere, Bytes }
 import ./final_run
+import ./pooling
 import ./rules/acceptance
 import ./rules/envelope
 import ./rules/evenness { Histogram }
@@ -18,11 +19,14 @@ import ./rules/penalties { Penalty }
 import ./rules/shares
 import ./rules/tours { Tours }
 
+pub type CannotPool = pooling.CannotPool
 pub type Estimate = shares.Estimate
 pub type FinalRun<Bin: Key + Copy + Owned> = final_run.FinalRun<Bin>
 pub type InvalidProposal = acceptance.InvalidProposal
 pub type InvalidSave = envelope.InvalidSave
 pub type Percent = evenness.Percent
+pub type Pool<Bin: Key + Copy + Owned> = pooling.Pool<Bin>
+pub type PoolingFault = pooling.PoolingFault
 pub type WeightNotFinite = frozen.WeightNotFinite
 pub type Weights<Bin: Key + Copy + Owned> = frozen.Weights<Bin>
 
