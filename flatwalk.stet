@@ -19,6 +19,8 @@ import ./rules/penalties { Penalty }
 import ./rules/shares
 import ./rules/tours { Tours }
 
+pub type PooledEstimate = pooling.PooledEstimate
+
 pub type CannotPool = pooling.CannotPool
 pub type Estimate = shares.Estimate
 pub type FinalRun<Bin: Key + Copy + Owned> = final_run.FinalRun<Bin>
