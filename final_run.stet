@@ -102,11 +102,17 @@ pub fn estimates_from<Bin: Key + Copy + Owned>(
   counts: Map<Bin, Size>,
 ) -> Map<Bin, Estimate> {
   claim result.keys() == counts.keys()
+  claim {
+    least = result.keys().map(bin => weights.log_weight(bin)).min() else 0.0
+    logs =
+      result.keys().map(bin => F64(counts.get(bin) else 0).ln() - (weights.log_weight(bin) - least))
+    shares.are_from_logs(result.values(), logs)
+  }
 
   // A huge log weight would round away the visits, so measure from the least that was visited.
   bins = counts.keys()
   least = bins.map(bin => weights.log_weight(bin)).min() else return Map()
-  logs = bins.map(bin => (bin, F64(counts[bin]).ln() - (weights.log_weight(bin) - least)))
+  logs = counts.map((bin, count) => (bin, F64(count).ln() - (weights.log_weight(bin) - least)))
   prove logs.map(pair => pair.0) == bins
   shares.from_logs(logs)
 }
@@ -140,11 +146,11 @@ pub fn FinalRun.load<Bin: Key + Copy + Owned + Bytes<Anywhere>>(save: [u8]) -> F
 
 fn FinalRun.to_saved(self) -> SavedRun<Bin> {
   SavedRun {
-    log_weights: @weights.log_weights,
+    log_weights: copy @weights.log_weights,
     proposals: @proposals,
     forced_moves: @forced_moves,
     bin: @bin,
-    counts: @counts,
+    counts: copy @counts,
   }
 }
 

@@ -19,8 +19,6 @@ import ./rules/penalties { Penalty }
 import ./rules/shares
 import ./rules/tours { Tours }
 
-pub type PooledEstimate = pooling.PooledEstimate
-
 pub type CannotPool = pooling.CannotPool
 pub type Estimate = shares.Estimate
 pub type FinalRun<Bin: Key + Copy + Owned> = final_run.FinalRun<Bin>
@@ -28,6 +26,7 @@ pub type InvalidProposal = acceptance.InvalidProposal
 pub type InvalidSave = envelope.InvalidSave
 pub type Percent = evenness.Percent
 pub type Pool<Bin: Key + Copy + Owned> = pooling.Pool<Bin>
+pub type PooledEstimate = pooling.PooledEstimate
 pub type PoolingFault = pooling.PoolingFault
 pub type WeightNotFinite = frozen.WeightNotFinite
 pub type Weights<Bin: Key + Copy + Owned> = frozen.Weights<Bin>

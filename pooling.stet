@@ -37,16 +37,68 @@ pub type Pool<Bin: Key + Copy + Owned> {
 
 // Pools the runs as they are now. Each needs the first one's weights, and no forced moves.
 pub fn Pool.new(runs: [FinalRun<Bin>]) -> Pool<Bin> fails CannotPool {
+  claim succeeds
+    == (every run in runs { can_join(run, runs[0]) }
+      and runs.sum(run => run.proposals) <= Size.largest())
+
+  claim if succeeds { result.proposals == runs.sum(run => run.proposals) }
+  claim if succeeds {
+    every bin: Bin { result.visits(bin) == runs.sum(run => run.visits(bin)) }
+  }
+
+  claim if succeeds {
+    every bin: Bin { result.estimates().has(bin) == (result.visits(bin) > 0) }
+  }
+
+  // The shares are those of one run with all the visits, and it takes two runs to give an error.
+  claim if succeeds and not runs.is_empty() {
+    whole = final_run.estimates_from(runs[0].weights, result.counts)
+    has_shares_of(result.estimates(), whole, runs.count(run => run.proposals > 0))
+  }
+
+  // No visit is divided by a weight that it wasn't made under, even if its bin isn't listed.
+  claim if succeeds {
+    every run in runs {
+      every bin: Bin {
+        run.weights.log_weight(bin) == runs[0].weights.log_weight(bin)
+      }
+    }
+  }
+
+  // A failure names the first run that's at fault, and its weights if it has both faults.
+  claim if fails CannotPool { position, reason } and reason != :too_many_proposals {
+    position < runs.size
+      and every run in runs[..position] { can_join(run, runs[0]) }
+      and not can_join(runs[position], runs[0])
+      and (reason == :forced_move) == has_same_weights(runs[position], runs[0])
+  }
+
   first = runs.first() else return Pool { proposals: 0, counts: Map(), by_bin: Map() }
   for position, run in runs {
     if fault_of(run, first) is some(reason) { fail CannotPool { position, reason } }
   }
 
+  prove every run in runs { can_join(run, first) }
+  prove every run in runs {
+    run.weights.least_log_weight == first.weights.least_log_weight
+  }
+
   var proposals: Size = 0, counts = Map<Bin, Size>()
   for position, run in runs {
+    invariant proposals == runs[..position].sum(earlier => earlier.proposals)
+    invariant every bin: Bin {
+      (counts.get(bin) else 0) == runs[..position].sum(earlier => earlier.visits(bin))
+    }
+
+    invariant every bin: Bin { (counts.get(bin) else 0) <= proposals }
+    invariant every _, count in counts { count > 0 }
+    invariant every earlier in runs[..position] {
+      every bin, _ in final_run.counts_of(earlier) { counts.has(bin) }
+    }
+
     proposals = Size.of(proposals + run.proposals)
       else fail CannotPool { position, reason: :too_many_proposals }
-    for bin, count in final_run.counts_of(run) { counts.get_or_insert(bin, 0) += count }
+    add_counts(edit counts, final_run.counts_of(run))
   }
 
   by_bin = with_errors(final_run.estimates_from(first.weights, counts), counts, runs)
@@ -58,14 +110,35 @@ fn fault_of<Bin: Key + Copy + Owned>(run: FinalRun<Bin>, first: FinalRun<Bin>) -
   if run.forced_moves > 0 { :forced_move } else { none }
 }
 
+fn add_counts<Bin: Key + Copy + Owned>(edit totals: Map<Bin, Size>, counts: Map<Bin, Size>) {
+  proved require every bin, count in counts { (totals.get(bin) else 0) + count <= Size.largest() }
+
+  claim every bin: Bin {
+    (totals.get(bin) else 0) == ((old totals).get(bin) else 0) + (counts.get(bin) else 0)
+      and totals.has(bin) == ((old totals).has(bin) or counts.has(bin))
+  }
+
+  for bin, count in counts { totals.get_or_insert(bin, 0) += count }
+}
+
 // `estimates` and `totals` are those of all the runs together.
 fn with_errors<Bin: Key + Copy + Owned>(
   estimates: Map<Bin, Estimate>,
   totals: Map<Bin, Size>,
   runs: [FinalRun<Bin>],
 ) -> Map<Bin, PooledEstimate> {
+  proved require estimates.keys() == totals.keys()
+  proved require every run in runs {
+    every bin, _ in final_run.counts_of(run) { totals.has(bin) }
+  }
+
+  claim every bin: Bin { result.has(bin) == estimates.has(bin) }
+  claim has_shares_of(result, estimates, runs.count(run => run.proposals > 0))
+
   var portions = Map<Bin, List<Portion>>(), weighted_fractions = List<F64>()
-  for run in runs {
+  for position, run in runs {
+    invariant weighted_fractions.size == runs[..position].count(earlier => earlier.proposals > 0)
+
     if run.proposals == 0 { continue }
 
     // A bin's share is its fraction of the weighted visits, and the run has a portion of that. The
@@ -80,12 +153,21 @@ fn with_errors<Bin: Key + Copy + Owned>(
     weighted_fractions.push(weighted_fraction)
   }
 
+  prove weighted_fractions.size == runs.count(run => run.proposals > 0)
   between_runs = Spread.new(weighted_fractions)
-  Map.of(estimates.keys(), bin => {
-    Estimate { share, log_share } = estimates[bin]
+  var pooled = Map<Bin, PooledEstimate>()
+  for bin, estimate in estimates {
+    invariant has_shares_of(pooled, estimates, between_runs.fractions.size)
+
     own = portions.get(bin) else panic("some run visited each bin that has an estimate")
-    (bin, PooledEstimate { share, log_share, relative_error: between_runs.relative_error(own) })
-  })
+    pooled[bin] = PooledEstimate {
+      share: estimate.share,
+      log_share: estimate.log_share,
+      relative_error: between_runs.relative_error(own),
+    }
+  }
+
+  pooled
 }
 
 // A bin's visits in all the runs.
@@ -93,3 +175,31 @@ pub fn Pool.visits(self, bin: Bin) -> Size { @counts.get(bin) else 0 }
 
 // What one run with all those visits would estimate, with errors. A bin with no visits is left out.
 pub fn Pool.estimates(self) -> Map<Bin, PooledEstimate> { @by_bin }
+
+// The claims above are written in these terms.
+
+spec fn can_join<Bin: Key + Copy + Owned>(run: FinalRun<Bin>, first: FinalRun<Bin>) -> Bool {
+  has_same_weights(run, first) and run.forced_moves == 0
+}
+
+spec fn has_same_weights<Bin: Key + Copy + Owned>(
+  run: FinalRun<Bin>,
+  first: FinalRun<Bin>,
+) -> Bool {
+  every bin: Bin {
+    run.weights.log_weights.get(bin) == first.weights.log_weights.get(bin)
+  }
+}
+
+spec fn has_shares_of<Bin: Key + Copy + Owned>(
+  pooled: Map<Bin, PooledEstimate>,
+  estimates: Map<Bin, Estimate>,
+  run_count: Int,
+) -> Bool {
+  every bin, own in pooled {
+    estimates.get(bin) is some(estimate)
+      and identical(own.share, estimate.share)
+      and identical(own.log_share, estimate.log_share)
+      and (own.relative_error is none) == (run_count < 2)
+  }
+}

@@ -24,20 +24,23 @@ fn Tuner.to_saved(self) -> SavedTuner<Bin> {
     options: @options,
     proposals: @proposals,
     forced_moves: @forced_moves,
-    tallies: @tallies,
-    test_visits: @histogram.counts,
+    tallies: copy @tallies,
+    test_visits: copy @histogram.counts,
     longest_tour: @tours.longest,
     tour_length: @tours.length,
-    is_missing_from_tour: @tours.is_missing,
+    is_missing_from_tour: copy @tours.is_missing,
     position: @position,
     inverse_step: @inverse_step,
     has_passed_since_disruption: @has_passed_since_disruption,
   }
 }
 
-// Returns none if the numbers contradict each other. Each check relies on those before it.
+// Returns none if the numbers contradict each other.
 fn SavedTuner.to_tuner(take self) -> Tuner<Bin>? {
-  is_consistent = @has_sound_counts()
+  claim if result is some(tuner) { identical(tuner.to_saved(), old self) }
+
+  is_consistent = @has_matching_sizes()
+    and @has_sound_counts()
     and @has_sound_penalties()
     and @has_sound_test()
     and @has_sound_tours()
@@ -58,16 +61,20 @@ fn SavedTuner.to_tuner(take self) -> Tuner<Bin>? {
   }
 }
 
-fn SavedTuner.has_sound_counts(self) -> Bool {
+fn SavedTuner.has_matching_sizes(self) -> Bool {
   @position < @tallies.size
     and @test_visits.size == @tallies.size
     and @is_missing_from_tour.size == @tallies.size
-    and @proposals == @tallies.values().sum(tally => i128(tally.visits))
-    and @forced_moves <= @proposals
+}
+
+fn SavedTuner.has_sound_counts(self) -> Bool {
+  @proposals == @tallies.values().sum(tally => i128(tally.visits)) and @forced_moves <= @proposals
 }
 
 // Each visit added a whole number of today's steps, and at most 1. The first bin started from 0.
 fn SavedTuner.has_sound_penalties(self) -> Bool {
+  proved require @has_matching_sizes()
+
   if not @inverse_step.is_power_of_two() { return false }
 
   step = i128(penalties.of_step(@inverse_step))
@@ -80,6 +87,18 @@ fn SavedTuner.has_sound_penalties(self) -> Bool {
 
 // The visits from before this test were enough for the passes so far, and this one hasn't passed.
 fn SavedTuner.has_sound_test(self) -> Bool {
+  proved require @has_matching_sizes() and @inverse_step > 0
+
+  claim if result { @inverse_step <= 1 + @proposals - @test_visits.sum() }
+  claim if result {
+    every position, count in @test_visits {
+      visits = @tallies.value_at(position).visits
+      count <= visits
+        and (not @has_passed_since_disruption
+          or max(@options.min_visits, @inverse_step / 2) <= visits)
+    }
+  }
+
   total = @test_visits.sum(count => i128(count))
   if @inverse_step > 1 + @proposals - total { return false }
   if @has_passed_since_disruption and @inverse_step == 1 { return false }
@@ -96,6 +115,8 @@ fn SavedTuner.has_sound_test(self) -> Bool {
 
 // This tour's visits are among those of its bins, and each earlier tour went to the first bin.
 fn SavedTuner.has_sound_tours(self) -> Bool {
+  proved require @has_matching_sizes()
+
   var visits_to_seen: i128 = 0
   for position, is_missing in @is_missing_from_tour {
     if is_missing { continue }
@@ -111,6 +132,8 @@ fn SavedTuner.has_sound_tours(self) -> Bool {
 }
 
 fn SavedTuner.had_last_visit_in_current_bin(self) -> Bool {
+  proved require @has_matching_sizes()
+
   if @proposals == 0 { return @position == 0 }
 
   @tallies.value_at(@position).visits > 0
