@@ -6,7 +6,7 @@ pub module
 
 must only panic explicitly
 
-part saved_tuner
+part saved_tuner, proofs/reloading
 
 import bytes { Anywhere, Bytes }
 import ./final_run
@@ -429,7 +429,16 @@ pub fn Tuner.save<Bin: Key + Copy + Owned + Bytes<Anywhere>>(self) -> List<u8> f
 // Returns a tuner that goes on exactly as the one that was saved would have.
 pub fn Tuner.load<Bin: Key + Copy + Owned + Bytes<Anywhere>>(save: [u8]) -> Tuner<Bin>
     fails InvalidSave {
-  claim if succeeds { envelope.is_intact(:tuner, save) }
+  claim if succeeds {
+    envelope.is_intact(:tuner, save) and result.to_saved().is_sound()
+  }
+
+  claim if envelope.is_intact(:tuner, save) {
+    if bytes.try_decode<SavedTuner<Bin>>(envelope.contents_of(save)) is some(saved)
+        and saved.is_sound() {
+      succeeds and identical(result.to_saved(), saved)
+    }
+  }
 
   saved = bytes.try_decode<SavedTuner<Bin>>(envelope.open(:tuner, save)) else fail :unreadable
   saved.to_tuner() else fail :inconsistent

@@ -20,6 +20,25 @@ fn call_everything<Bin: Key + Copy + Owned + Bytes<Anywhere>>(bin: Bin) {
   _ = run.propose(bin, 0.5)
   _ = (run.estimates(), run.weights.sample_weight(bin))
   _ = (Tuner<Bin>.load(tuner.save()), FinalRun<Bin>.load(run.save()), Pool.new([run]).estimates())
+  call_reloading_proofs(bin)
+}
+
+fn call_reloading_proofs<Bin: Key + Copy + Owned + Bytes<Anywhere>>(bin: Bin) {
+  var tuner = Tuner.new(bin), twin = flatwalk.starts_sound(bin, tuner.options)
+  flatwalk.twins_add_alike(edit tuner, edit twin, bin)
+  _ = flatwalk.twins_propose_alike(edit tuner, edit twin, bin, 0.5, 0.0)
+  _ = flatwalk.proposing_stays_sound(edit tuner, bin, 0.5, 0.0)
+  _ = flatwalk.reload_tuner(tuner)
+  proof flatwalk.twins_answer_alike(tuner, tuner, bin)
+  _ = reload_run(FinalRun.new(tuner.freeze(), bin))
+}
+
+// Every final run can be saved, and loads as the very same value.
+fn reload_run<Bin: Key + Copy + Owned + Bytes<Anywhere>>(run: FinalRun<Bin>) -> FinalRun<Bin> {
+  claim succeeds and identical(result, run)
+
+  proof maps_go_by_entries()
+  FinalRun<Bin>.load(run.save())
 }
 
 // This isn't claimed on `load` itself, since other bins may be read by a user's own code.

@@ -37,6 +37,7 @@ fn Tuner.to_saved(self) -> SavedTuner<Bin> {
 
 // Returns none if the numbers contradict each other.
 fn SavedTuner.to_tuner(take self) -> Tuner<Bin>? {
+  claim (result is not none) == (old self).is_sound()
   claim if result is some(tuner) { identical(tuner.to_saved(), old self) }
 
   is_consistent = @has_matching_sizes()
@@ -75,6 +76,8 @@ fn SavedTuner.has_sound_counts(self) -> Bool {
 fn SavedTuner.has_sound_penalties(self) -> Bool {
   proved require @has_matching_sizes()
 
+  claim result == @keeps_penalty_rules()
+
   if not @inverse_step.is_power_of_two() { return false }
 
   step = i128(penalties.of_step(@inverse_step))
@@ -89,15 +92,7 @@ fn SavedTuner.has_sound_penalties(self) -> Bool {
 fn SavedTuner.has_sound_test(self) -> Bool {
   proved require @has_matching_sizes() and @inverse_step > 0
 
-  claim if result { @inverse_step <= 1 + @proposals - @test_visits.sum() }
-  claim if result {
-    every position, count in @test_visits {
-      visits = @tallies.value_at(position).visits
-      count <= visits
-        and (not @has_passed_since_disruption
-          or max(@options.min_visits, @inverse_step / 2) <= visits)
-    }
-  }
+  claim result == @keeps_test_rules()
 
   total = @test_visits.sum(count => i128(count))
   if @inverse_step > 1 + @proposals - total { return false }
@@ -114,21 +109,30 @@ fn SavedTuner.has_sound_test(self) -> Bool {
 }
 
 // This tour's visits are among those of its bins, and each earlier tour went to the first bin.
+// Until one has been to every bin, the test can't have passed, and its visits are all in this tour.
 fn SavedTuner.has_sound_tours(self) -> Bool {
   proved require @has_matching_sizes()
 
+  claim result == @keeps_tour_rules()
+
+  may_have_toured_all = @longest_tour >= @tallies.size
   var visits_to_seen: i128 = 0
   for position, is_missing in @is_missing_from_tour {
-    if is_missing { continue }
+    invariant visits_to_seen == @visits_to_seen_before(position)
+
     visits = @tallies.value_at(position).visits
-    if visits == 0 { return false }
-    visits_to_seen += visits
+    if is_missing {
+      if @test_visits[position] > 0 and not may_have_toured_all { return false }
+    } else {
+      if visits == 0 { return false }
+      visits_to_seen += visits
+    }
   }
 
   most_earlier_tours = @tallies.value_at(0).visits - Int(not @is_missing_from_tour[0])
   @tour_length <= visits_to_seen
     and @longest_tour <= @proposals <= i128(most_earlier_tours) * @longest_tour + @tour_length
-    and (not @has_passed_since_disruption or @longest_tour >= @tallies.size)
+    and (may_have_toured_all or not @has_passed_since_disruption)
 }
 
 fn SavedTuner.had_last_visit_in_current_bin(self) -> Bool {
@@ -139,4 +143,76 @@ fn SavedTuner.had_last_visit_in_current_bin(self) -> Bool {
   @tallies.value_at(@position).visits > 0
     and (@test_visits[@position] > 0 or @test_visits.all(count => count == 0))
     and (not @is_missing_from_tour[@position] or @tour_length == 0)
+}
+
+// The rules that those checks enforce. proofs/reloading.stet shows that every tuner keeps them.
+
+spec fn SavedTuner.is_sound(self) -> Bool {
+  @has_matching_sizes()
+    and @proposals == @tallies.values().sum(tally => tally.visits)
+    and @forced_moves <= @proposals
+    and @keeps_penalty_rules()
+    and @keeps_test_rules()
+    and @keeps_tour_rules()
+    and @keeps_position_rules()
+    and tours.is_possible(@longest_tour, @tour_length, @is_missing_from_tour)
+}
+
+spec fn SavedTuner.keeps_penalty_rules(self) -> Bool {
+  @has_matching_sizes()
+    and @inverse_step.is_power_of_two()
+    and @penalty_at(0) <= @visits_at(0) * penalties.one
+    and every at in 0..@tallies.size {
+      penalties.is_from_visits(@penalty_at(at), @visits_at(at), @inverse_step)
+        and @penalty_at(at) <= @proposals * penalties.one
+    }
+}
+
+spec fn SavedTuner.keeps_test_rules(self) -> Bool {
+  @inverse_step <= 1 + @proposals - @test_visits.sum()
+    and (@inverse_step != 1 or not @has_passed_since_disruption)
+    and not @would_pass(@test_visits)
+    and every at, count in @test_visits {
+      was_in_last_pass = @has_passed_since_disruption or (at == 0 and @inverse_step > 1)
+      earlier = @visits_at(at) - count
+      earlier >= if was_in_last_pass { max(@options.min_visits, @inverse_step / 2) } else { 0 }
+    }
+}
+
+spec fn SavedTuner.keeps_tour_rules(self) -> Bool {
+  most_earlier_tours = @visits_at(0) - Int(@is_seen(0))
+  @tour_length <= @visits_to_seen_before(@tallies.size)
+    and @longest_tour <= @proposals <= most_earlier_tours * @longest_tour + @tour_length
+    and (@longest_tour >= @tallies.size or not @has_passed_since_disruption)
+    and every at, count in @test_visits {
+      if @is_seen(at) { @visits_at(at) > 0 } else { count == 0 or @longest_tour >= @tallies.size }
+    }
+}
+
+spec fn SavedTuner.keeps_position_rules(self) -> Bool {
+  if @proposals == 0 { return @position == 0 }
+
+  @visits_at(@position) > 0
+    and (@test_visits.get(@position) != 0 or every count in @test_visits { count == 0 })
+    and (@is_seen(@position) or @tour_length == 0)
+}
+
+// A position past the end stands for a bin that's about to be discovered.
+spec fn SavedTuner.visits_at(self, at: Int) -> Int { @tallies.values().get(at)?.visits else 0 }
+
+spec fn SavedTuner.penalty_at(self, at: Int) -> Int {
+  @tallies.values().get(if at < @tallies.size { at } else { @position })?.penalty else 0
+}
+
+spec fn SavedTuner.is_seen(self, at: Int) -> Bool { @is_missing_from_tour.get(at) == false }
+
+spec fn SavedTuner.visits_to_seen_before(self, end: Int) -> Int {
+  claim 0 <= result <= max(end, 0) * Size.largest()
+
+  if end <= 0 { return 0 }
+  @visits_to_seen_before(end - 1) + if @is_seen(end - 1) { @visits_at(end - 1) } else { 0 }
+}
+
+spec fn SavedTuner.would_pass(self, counts: [Int]) -> Bool {
+  evenness.is_even(counts, @options.evenness_percent, max(@options.min_visits, @inverse_step))
 }

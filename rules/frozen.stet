@@ -11,6 +11,8 @@ pub type Weights<Bin: Key + Copy + Owned> {
 }
   claim every _, log_weight in @log_weights { log_weight.is_finite() }
   claim every _, log_weight in @log_weights { @least_log_weight <= log_weight }
+  // Even the sign of a zero is fixed, so a save needn't hold it.
+  claim identical(@least_log_weight, @log_weights.values().min() else 0.0)
   claim if @log_weights.is_empty() {
     @least_log_weight == 0.0
   } else {

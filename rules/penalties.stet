@@ -21,6 +21,13 @@ pub fn of_step(inverse_step: Size) -> Size {
   one / inverse_step
 }
 
+// Each visit added a whole number of today's steps, since the step only halves.
+pub spec fn is_from_visits(penalty: Int, visits: Int, inverse_step: Int) -> Bool {
+  0 < inverse_step <= one
+    and penalty % (one / inverse_step) == 0
+    and visits * (one / inverse_step) <= penalty
+}
+
 pub fn to_float(penalty: Penalty) -> F64 {
   claim 0.0 <= result <= 1e20 and (result == 0.0) == (penalty == 0)
 
@@ -62,4 +69,20 @@ proof fn fractions_keep_order(whole: Size, low: Size, high: Size) {
 proof fn wholes_keep_order(low: Size, high: Size) {
   claim if low <= high { F64(low) <= F64(high) }
   claim if low < high and low < whole_floats { F64(low) + 1.0 <= F64(low + 1) <= F64(high) }
+}
+
+pub proof fn visit_adds_whole_step(penalty: Int, visits: Int, inverse_step: Int) {
+  claim if is_from_visits(penalty, visits, inverse_step) {
+    is_from_visits(penalty + one / inverse_step, visits + 1, inverse_step)
+  }
+}
+
+pub proof fn halving_keeps_whole_steps(penalty: Int, visits: Int, inverse_step: Size) {
+  require inverse_step.is_power_of_two() and visits >= 0
+
+  claim if is_from_visits(penalty, visits, inverse_step) and 2 * inverse_step <= one {
+    is_from_visits(penalty, visits, 2 * inverse_step)
+  }
+
+  if 2 * inverse_step <= one { prove one / inverse_step == 2 * (one / (2 * inverse_step)) }
 }

@@ -16,6 +16,7 @@ pub type Tours {
 }
   claim @missing_count == @is_missing.count(is_missing => is_missing) and @missing_count > 0
   claim @length == @under_way.size
+  claim is_possible(@longest, @length, @is_missing)
   claim every bin, is_missing in @is_missing { is_missing == not @under_way.has(bin) }
   claim every bin in @under_way { bin < @is_missing.size }
   claim any bin in 0..@is_missing.size { not @under_way.has(bin) }
@@ -40,6 +41,7 @@ pub fn Tours.new() -> Tours {
 
 // Goes on from a saved tour, or returns none if its numbers contradict each other.
 pub fn Tours.resume(longest: Size, length: Size, is_missing: List<Bool>) -> Tours? {
+  claim (result is not none) == is_possible(longest, length, is_missing)
   claim if result is some(tours) {
     tours.longest == longest
       and tours.length == length
@@ -103,4 +105,12 @@ pub spec fn Tours.has_extended_tour(self, before: Tours, bin: Size, bin_count: I
   tour = before.under_way + [bin]
   is_complete = every other in 0..bin_count { tour.has(other) }
   @longest == max(before.longest, tour.size) and @under_way == if is_complete { [] } else { tour }
+}
+
+// The tour hasn't ended, and its visits could have gone to just the bins that it has seen.
+pub spec fn is_possible(longest: Int, length: Int, is_missing: [Bool]) -> Bool {
+  seen_count = is_missing.size - is_missing.count(is_awaited => is_awaited)
+  seen_count < is_missing.size
+    and seen_count <= length <= longest
+    and (seen_count > 0 or length == 0)
 }

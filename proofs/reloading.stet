@@ -1,0 +1,372 @@
+// Shows that every tuner's save passes loading's checks, and that a save holds all that matters.
+
+part of flatwalk
+
+// Every tuner's save is sound, since each way to make or change a tuner leaves it so.
+
+internal fn starts_sound<Bin: Key + Copy + Owned>(start: Bin, options: Options) -> Tuner<Bin> {
+  claim result.to_saved().is_sound()
+
+  Tuner.new(start, options)
+}
+
+internal fn adding_stays_sound<Bin: Key + Copy + Owned>(edit tuner: Tuner<Bin>, bin: Bin) {
+  claim if (old tuner).to_saved().is_sound() { tuner.to_saved().is_sound() }
+  claim if (old tuner).tallies.has(bin) {
+    identical(tuner, old tuner)
+  } else {
+    tuner.to_saved().has_added((old tuner).to_saved(), bin)
+  }
+
+  before = tuner.to_saved()
+  tuner.add_bin(bin)
+  after = tuner.to_saved()
+  prove if not before.tallies.has(bin) { after.has_added(before, bin) }
+  prove if before.is_sound() and after.has_added(before, bin) { after.is_sound() } by {
+    adding_keeps_rules(before, after, bin)
+  }
+}
+
+internal fn proposing_stays_sound<Bin: Key + Copy + Owned>(
+  edit tuner: Tuner<Bin>,
+  to: Bin,
+  random: F64,
+  log_ratio: F64,
+) -> Bool fails InvalidProposal {
+  claim if (old tuner).to_saved().is_sound() { tuner.to_saved().is_sound() }
+
+  before = tuner.to_saved()
+  is_accepted = propose_to(edit tuner, to, random, log_ratio)
+  after = tuner.to_saved()
+  prove tours.is_possible(tuner.tours.longest, tuner.tours.length, tuner.tours.is_missing)
+  prove if before.is_sound() { after.is_sound() } by {
+    visit_keeps_penalty_rules(before, after, before.is_disrupted_by(to, log_ratio))
+    visit_keeps_test_rules(before, after, before.is_disrupted_by(to, log_ratio))
+    visit_keeps_tour_rules(before, after, before.is_disrupted_by(to, log_ratio))
+  }
+
+  is_accepted
+}
+
+// A sound save loads, as a twin: a tuner that has the same save.
+internal fn reload_tuner<Bin: Key + Copy + Owned + Bytes<Anywhere>>(tuner: Tuner<Bin>) -> Tuner<Bin>
+    fails TooDeep | InvalidSave {
+  claim if tuner.to_saved().is_sound() { succeeds and result.is_twin_of(tuner) }
+
+  proof maps_go_by_entries()
+  saved = tuner.to_saved()
+  save = tuner.save()
+  prove bytes.is_lossless<SavedTuner<Bin>>()
+  prove envelope.is_intact(:tuner, save) and bytes.spells(envelope.contents_of(save), saved)
+  decoded = bytes.try_decode<SavedTuner<Bin>>(envelope.open(:tuner, save))
+  prove decoded is not none
+  prove decoded is some(d) and d.tallies.keys() == saved.tallies.keys()
+  prove decoded is some(d) and d.tallies.values() == saved.tallies.values()
+  prove decoded is some(d) and d.test_visits == saved.test_visits
+  prove decoded is some(d) and d.is_missing_from_tour == saved.is_missing_from_tour
+  prove decoded is some(d) and identical(d.tallies, saved.tallies)
+  prove identical(decoded, some(saved))
+  Tuner<Bin>.load(save)
+}
+
+// Twins give the same answers, and are still twins after any call.
+
+internal fn twins_propose_alike<Bin: Key + Copy + Owned>(
+  edit a: Tuner<Bin>,
+  edit b: Tuner<Bin>,
+  to: Bin,
+  random: F64,
+  log_ratio: F64,
+) -> Bool fails InvalidProposal {
+  claim if (old a).is_twin_of(old b) {
+    a.is_twin_of(b) and if succeeds { result }
+  }
+
+  (a_before, b_before) = (a.to_saved(), b.to_saved())
+  is_same = propose_to(edit a, to, random, log_ratio) == propose_to(edit b, to, random, log_ratio)
+  (a_after, b_after) = (a.to_saved(), b.to_saved())
+  prove if identical(a_before, b_before) { is_same and identical(a_after, b_after) } by {
+    prove is_same
+    prove a_after.tallies.keys() == b_after.tallies.keys()
+    prove a_after.position == b_after.position
+    only_one_follows(a_before, b_before, a_after, b_after, a_before.is_disrupted_by(to, log_ratio))
+  }
+
+  is_same
+}
+
+internal fn twins_add_alike<Bin: Key + Copy + Owned>(
+  edit a: Tuner<Bin>,
+  edit b: Tuner<Bin>,
+  bin: Bin,
+) {
+  claim if (old a).is_twin_of(old b) { a.is_twin_of(b) }
+
+  adding_stays_sound(edit a, bin)
+  adding_stays_sound(edit b, bin)
+}
+
+internal proof fn twins_answer_alike<Bin: Key + Copy + Owned>(
+  a: Tuner<Bin>,
+  b: Tuner<Bin>,
+  bin: Bin,
+) {
+  require a.is_twin_of(b)
+
+  claim identical(a.options, b.options)
+    and a.proposals == b.proposals
+    and a.forced_moves == b.forced_moves
+  claim a.current() == b.current() and a.bins() == b.bins() and a.longest_tour() == b.longest_tour()
+  claim a.step() == b.step() and a.is_settled() == b.is_settled()
+  claim a.visits(bin) == b.visits(bin) and a.test_visits(bin) == b.test_visits(bin)
+  claim a.penalty(bin) == b.penalty(bin)
+  claim a.freeze().log_weight(bin) == b.freeze().log_weight(bin)
+  claim identical(a.estimates().entry_list(), b.estimates().entry_list())
+}
+
+// This says what `propose` does to a save.
+fn propose_to<Bin: Key + Copy + Owned>(
+  edit tuner: Tuner<Bin>,
+  to: Bin,
+  random: F64,
+  log_ratio: F64,
+) -> Bool fails InvalidProposal {
+  spec before = old tuner
+
+  claim if fails { identical(tuner, before) }
+  claim if succeeds {
+    tuner.forced_moves == before.forced_moves + Int(log_ratio == F64.infinity())
+  }
+
+  claim if succeeds { tuner.to_saved().has_tallied_visit(before.to_saved()) }
+  claim if succeeds {
+    tuner.to_saved()
+      .has_tested_visit(before.to_saved(), before.to_saved().is_disrupted_by(to, log_ratio))
+  }
+
+  claim if succeeds { tuner.to_saved().has_toured_visit(before.to_saved()) }
+  claim if succeeds {
+    tuner.to_saved().follows(before.to_saved(), before.to_saved().is_disrupted_by(to, log_ratio))
+  }
+
+  is_accepted = tuner.propose(to, random, log_ratio)
+  prove every at in 0..tuner.tallies.size {
+    (before.tours.under_way + [tuner.position]).has(at)
+      == (before.tours.is_missing.get(at) == false or at == tuner.position)
+  }
+
+  prove every at in 0..tuner.tallies.size {
+    tuner.tours.is_missing[at] == not tuner.tours.under_way.has(at)
+  }
+
+  spec is_complete = every at in 0..tuner.tallies.size {
+    before.tours.is_missing.get(at) == false or at == tuner.position
+  }
+
+  prove tuner.tours.under_way
+    == if is_complete { [] } else { before.tours.under_way + [tuner.position] }
+  prove every at in 0..tuner.tallies.size {
+    tuner.tours.is_missing[at]
+      == (is_complete or not (before.tours.is_missing.get(at) == false or at == tuner.position))
+  }
+
+  is_accepted
+}
+
+spec fn Tuner.is_twin_of(self, other: Tuner<Bin>) -> Bool {
+  identical(@to_saved(), other.to_saved())
+}
+
+spec fn SavedTuner.is_disrupted_by(self, to: Bin, log_ratio: F64) -> Bool {
+  log_ratio == F64.infinity() or (log_ratio != -F64.infinity() and not @tallies.has(to))
+}
+
+spec fn SavedTuner.has_added(self, before: SavedTuner<Bin>, bin: Bin) -> Bool {
+  @tallies.keys() == before.tallies.keys() + [bin]
+    and @has_matching_sizes()
+    and before.has_matching_sizes()
+    and identical(self, SavedTuner {
+      ..before,
+      tallies: @tallies,
+      test_visits: @test_visits,
+      is_missing_from_tour: @is_missing_from_tour,
+      has_passed_since_disruption: false,
+    })
+    and @is_missing_from_tour == before.is_missing_from_tour + [true]
+    and every at in 0..@tallies.size {
+      @visits_at(at) == before.visits_at(at)
+        and @penalty_at(at) == before.penalty_at(at)
+        and @test_visits[at] == 0
+    }
+}
+
+// One proposal takes `before` to `self`, if it leaves the walk at `position`, with these bins.
+spec fn SavedTuner.follows(self, before: SavedTuner<Bin>, disrupts: Bool) -> Bool {
+  @has_matching_sizes()
+    and before.has_matching_sizes()
+    and (@tallies.size == before.tallies.size
+      or (disrupts and @tallies.size == before.tallies.size + 1))
+    and identical(@options, before.options)
+    and @proposals == before.proposals + 1
+    and @has_tallied_visit(before)
+    and @has_tested_visit(before, disrupts)
+    and @has_toured_visit(before)
+}
+
+spec fn SavedTuner.has_tallied_visit(self, before: SavedTuner<Bin>) -> Bool {
+  before.inverse_step > 0 and every at in 0..@tallies.size {
+    @visits_at(at) == before.visits_at(at) + Int(at == @position)
+      and @penalty_at(at)
+        == before.penalty_at(at)
+          + if at == @position { penalties.one / before.inverse_step } else { 0 }
+  }
+}
+
+spec fn SavedTuner.has_tested_visit(self, before: SavedTuner<Bin>, disrupts: Bool) -> Bool {
+  judged = range_list(0, @tallies.size).map(position => {
+    earlier = if disrupts { 0 } else { before.test_visits.get(position) else 0 }
+    earlier + Int(position == @position)
+  })
+
+  if before.would_pass(judged) {
+    @inverse_step == 2 * before.inverse_step
+      and @has_passed_since_disruption
+      and every count in @test_visits { count == 0 }
+  } else {
+    @inverse_step == before.inverse_step
+      and @test_visits == judged
+      and @has_passed_since_disruption == (before.has_passed_since_disruption and not disrupts)
+  }
+}
+
+spec fn SavedTuner.has_toured_visit(self, before: SavedTuner<Bin>) -> Bool {
+  is_complete = every at in 0..@tallies.size { before.is_seen(at) or at == @position }
+  @longest_tour == max(before.longest_tour, before.tour_length + 1)
+    and @tour_length == (if is_complete { 0 } else { before.tour_length + 1 })
+    and every at in 0..@tallies.size {
+      @is_seen(at) == (not is_complete and (before.is_seen(at) or at == @position))
+    }
+}
+
+proof fn only_one_follows<Bin: Key + Copy + Owned>(
+  a_before: SavedTuner<Bin>,
+  b_before: SavedTuner<Bin>,
+  a: SavedTuner<Bin>,
+  b: SavedTuner<Bin>,
+  disrupts: Bool,
+) {
+  require identical(a_before, b_before)
+    and a.follows(a_before, disrupts)
+    and b.follows(b_before, disrupts)
+  require a.tallies.keys() == b.tallies.keys()
+    and a.position == b.position
+    and a.forced_moves == b.forced_moves
+
+  claim identical(a, b)
+
+  maps_go_by_entries()
+  prove a.test_visits == b.test_visits
+  prove every at in 0..a.tallies.size { a.is_seen(at) == b.is_seen(at) }
+  prove a.is_missing_from_tour == b.is_missing_from_tour
+  prove a.tallies.values() == b.tallies.values()
+  prove identical(a.tallies, b.tallies)
+}
+
+proof fn adding_keeps_rules<Bin: Key + Copy + Owned>(
+  before: SavedTuner<Bin>,
+  after: SavedTuner<Bin>,
+  bin: Bin,
+) {
+  require before.is_sound() and after.has_added(before, bin)
+
+  claim after.keeps_penalty_rules() and after.keeps_test_rules()
+  claim after.keeps_tour_rules() and after.keeps_position_rules()
+
+  prove after.test_visits[0] == 0 and after.test_visits.sum() == 0
+
+  seen_visits_grow(before, after, after.tallies.size)
+}
+
+proof fn visit_keeps_penalty_rules<Bin: Key + Copy + Owned>(
+  before: SavedTuner<Bin>,
+  after: SavedTuner<Bin>,
+  disrupts: Bool,
+) {
+  require before.keeps_penalty_rules() and after.follows(before, disrupts)
+
+  claim after.keeps_penalty_rules()
+
+  prove every at in 0..after.tallies.size {
+    penalties.is_from_visits(after.penalty_at(at), after.visits_at(at), after.inverse_step)
+  } by {
+    prove penalties.is_from_visits(before.penalty_at(at), before.visits_at(at), before.inverse_step)
+    penalties.visit_adds_whole_step(
+      before.penalty_at(at),
+      before.visits_at(at),
+      before.inverse_step,
+    )
+    penalties.halving_keeps_whole_steps(
+      after.penalty_at(at),
+      after.visits_at(at),
+      before.inverse_step,
+    )
+  }
+}
+
+proof fn visit_keeps_test_rules<Bin: Key + Copy + Owned>(
+  before: SavedTuner<Bin>,
+  after: SavedTuner<Bin>,
+  disrupts: Bool,
+) {
+  require before.keeps_test_rules() and after.follows(before, disrupts)
+  require after.inverse_step <= 1 + after.proposals - after.test_visits.sum()
+
+  claim after.keeps_test_rules()
+}
+
+proof fn visit_keeps_tour_rules<Bin: Key + Copy + Owned>(
+  before: SavedTuner<Bin>,
+  after: SavedTuner<Bin>,
+  disrupts: Bool,
+) {
+  require before.keeps_tour_rules() and after.follows(before, disrupts)
+  require before.tour_length <= before.longest_tour
+  require tours.is_possible(before.longest_tour, before.tour_length, before.is_missing_from_tour)
+
+  claim after.keeps_tour_rules() and after.keeps_position_rules()
+
+  if every at in 0..after.tallies.size { before.is_seen(at) or at == after.position } {
+    only_one_missing(before.is_missing_from_tour, after.position)
+    prove after.tallies.size == before.tallies.size or not before.is_seen(before.tallies.size)
+    prove after.longest_tour >= after.tallies.size
+  } else {
+    seen_visits_grow(before, after, after.tallies.size)
+    prove after.tour_length <= after.visits_to_seen_before(after.tallies.size)
+  }
+}
+
+proof fn only_one_missing(is_missing: [Bool], only: Int) {
+  require every at, is_awaited in is_missing { at == only or not is_awaited }
+
+  claim is_missing.count(is_awaited => is_awaited) <= Int(only < is_missing.size)
+
+  if not is_missing.is_empty() { only_one_missing(is_missing[..is_missing.size - 1], only) }
+}
+
+proof fn seen_visits_grow<Bin: Key + Copy + Owned>(
+  before: SavedTuner<Bin>,
+  after: SavedTuner<Bin>,
+  end: Int,
+) {
+  require every at in 0..end {
+    after.visits_at(at) >= before.visits_at(at) and (after.is_seen(at) or not before.is_seen(at))
+  }
+
+  claim {
+    at = after.position
+    has_new_visit = at < end and after.is_seen(at) and after.visits_at(at) > before.visits_at(at)
+    after.visits_to_seen_before(end) >= before.visits_to_seen_before(end) + Int(has_new_visit)
+  }
+
+  if end > 0 { seen_visits_grow(before, after, end - 1) }
+}
