@@ -29,8 +29,10 @@ fn call_reloading_proofs<Bin: Key + Copy + Owned + Bytes<Anywhere>>(bin: Bin) {
   _ = flatwalk.twins_propose_alike(edit tuner, edit twin, bin, 0.5, 0.0)
   _ = flatwalk.proposing_stays_sound(edit tuner, bin, 0.5, 0.0)
   _ = flatwalk.reload_tuner(tuner)
-  proof flatwalk.twins_answer_alike(tuner, tuner, bin)
   _ = reload_run(FinalRun.new(tuner.freeze(), bin))
+
+  // No proof needs this step. It has the lemma proved for both types of bin.
+  proof flatwalk.twins_answer_alike(tuner, tuner, bin)
 }
 
 // Every final run can be saved, and loads as the very same value.

@@ -265,11 +265,7 @@ proof fn only_one_follows<Bin: Key + Copy + Owned>(
   claim identical(a, b)
 
   maps_go_by_entries()
-  prove a.test_visits == b.test_visits
-  prove every at in 0..a.tallies.size { a.is_seen(at) == b.is_seen(at) }
-  prove a.is_missing_from_tour == b.is_missing_from_tour
   prove a.tallies.values() == b.tallies.values()
-  prove identical(a.tallies, b.tallies)
 }
 
 proof fn adding_keeps_rules<Bin: Key + Copy + Owned>(
@@ -300,11 +296,6 @@ proof fn visit_keeps_penalty_rules<Bin: Key + Copy + Owned>(
     penalties.is_from_visits(after.penalty_at(at), after.visits_at(at), after.inverse_step)
   } by {
     prove penalties.is_from_visits(before.penalty_at(at), before.visits_at(at), before.inverse_step)
-    penalties.visit_adds_whole_step(
-      before.penalty_at(at),
-      before.visits_at(at),
-      before.inverse_step,
-    )
     penalties.halving_keeps_whole_steps(
       after.penalty_at(at),
       after.visits_at(at),
@@ -337,7 +328,6 @@ proof fn visit_keeps_tour_rules<Bin: Key + Copy + Owned>(
 
   if every at in 0..after.tallies.size { before.is_seen(at) or at == after.position } {
     only_one_missing(before.is_missing_from_tour, after.position)
-    prove after.tallies.size == before.tallies.size or not before.is_seen(before.tallies.size)
     prove after.longest_tour >= after.tallies.size
   } else {
     seen_visits_grow(before, after, after.tallies.size)

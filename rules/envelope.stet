@@ -91,10 +91,5 @@ pub proof fn damage_is_caught(kind: Kind, saved: [u8], at: Size, byte: u8, added
   claim every other: Kind { other == kind or not is_intact(other, saved) }
 
   end = saved.size - checksum_size
-  if at < end {
-    crc.crc32_shows_change(0, saved[..end], at, byte)
-    prove saved.with_item_at(at, byte)[..end] == saved[..end].with_item_at(at, byte)
-  } else {
-    prove saved.with_item_at(at, byte)[..end] == saved[..end]
-  }
+  if at < end { crc.crc32_shows_change(0, saved[..end], at, byte) }
 }

@@ -71,12 +71,6 @@ proof fn wholes_keep_order(low: Size, high: Size) {
   claim if low < high and low < whole_floats { F64(low) + 1.0 <= F64(low + 1) <= F64(high) }
 }
 
-pub proof fn visit_adds_whole_step(penalty: Int, visits: Int, inverse_step: Int) {
-  claim if is_from_visits(penalty, visits, inverse_step) {
-    is_from_visits(penalty + one / inverse_step, visits + 1, inverse_step)
-  }
-}
-
 pub proof fn halving_keeps_whole_steps(penalty: Int, visits: Int, inverse_step: Size) {
   require inverse_step.is_power_of_two() and visits >= 0
 
