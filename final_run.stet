@@ -7,6 +7,7 @@ import bytes { Anywhere, Bytes }
 import ./rules/acceptance { InvalidProposal }
 import ./rules/envelope { InvalidSave }
 import ./rules/frozen { Weights }
+import ./rules/packing
 import ./rules/shares { Estimate }
 
 pub type FinalRun<Bin: Key + Copy + Owned> {
@@ -117,52 +118,71 @@ pub fn estimates_from<Bin: Key + Copy + Owned>(
   shares.from_logs(logs)
 }
 
-// All that a save holds. Nothing in it is trusted until `load` has checked it.
-data SavedRun<Bin: Key + Copy + Owned> {
-  log_weights: Map<Bin, F64>,
-  proposals: Size,
-  forced_moves: Size,
-  bin: Bin,
-  counts: Map<Bin, Size>,
-}
+// A save has three lists of bins: the listed ones, the visited ones and the current one. This is
+// the rest, with its lists in the same orders.
+data SavedRun { log_weights: List<F64>, counts: List<Size>, proposals: Size, forced_moves: Size }
 
-SavedRun<Bin: Key + Copy + Owned + Bytes<For>> is Bytes { is_saved = true }
+SavedRun is Bytes { is_saved = true }
 
 // Returns bytes for `load`. It can only fail if the bin's type contains itself.
 pub fn FinalRun.save<Bin: Key + Copy + Owned + Bytes<Anywhere>>(self) -> List<u8> fails TooDeep {
-  var contents = List<u8>()
-  bytes.encode_deep_to(@to_saved(), edit contents)
-  envelope.wrap(:final_run, contents)
+  packing.pack(:final_run, @saved_bins(), @to_saved())
 }
 
 // Returns a run that goes on exactly as the one that was saved would have.
 pub fn FinalRun.load<Bin: Key + Copy + Owned + Bytes<Anywhere>>(save: [u8]) -> FinalRun<Bin>
     fails InvalidSave {
-  claim if succeeds { envelope.is_intact(:final_run, save) }
-
-  saved = bytes.try_decode<SavedRun<Bin>>(envelope.open(:final_run, save)) else fail :unreadable
-  saved.to_run() else fail :inconsistent
+  (bins, saved) = packing.unpack<List<List<Bin>>, SavedRun>(:final_run, save)
+  saved.to_run(bins) else fail :inconsistent
 }
 
-fn FinalRun.to_saved(self) -> SavedRun<Bin> {
+fn FinalRun.saved_bins(self) -> List<List<Bin>> {
+  [@weights.log_weights.keys(), @counts.keys(), [@bin]]
+}
+
+fn FinalRun.to_saved(self) -> SavedRun {
   SavedRun {
-    log_weights: copy @weights.log_weights,
+    log_weights: @weights.log_weights.values(),
+    counts: @counts.values(),
     proposals: @proposals,
     forced_moves: @forced_moves,
-    bin: @bin,
-    counts: copy @counts,
   }
 }
 
-// Returns none if the numbers contradict each other.
-fn SavedRun.to_run(take self) -> FinalRun<Bin>? {
-  SavedRun { log_weights, proposals, forced_moves, bin, counts } = take self
-  is_consistent = proposals == counts.values().sum(count => i128(count))
+// Returns none if the save contradicts itself.
+fn SavedRun.to_run<Bin: Key + Copy + Owned>(self, bins: [List<Bin>]) -> FinalRun<Bin>? {
+  claim every run: FinalRun<Bin> {
+    if run.saved_bins() == bins and identical(run.to_saved(), self) {
+      result is some(loaded) and is_copy(loaded, run)
+    }
+  }
+
+  [listed, visited, [bin]] = bins else return none
+  counts = try packing.join(visited, @counts)
+  is_consistent = @proposals == @counts.sum(count => i128(count))
     and counts.all((_, count) => count > 0)
-    and forced_moves <= proposals
-    and (proposals == 0 or counts.has(bin))
+    and @forced_moves <= @proposals
+    and (@proposals == 0 or counts.has(bin))
   if not is_consistent { return none }
 
-  weights = Weights.new(log_weights) catch _ { return none }
-  FinalRun { weights, proposals, forced_moves, bin, counts }
+  weights = Weights.new(try packing.join(listed, @log_weights)) catch _ { return none }
+  FinalRun { weights, proposals: @proposals, forced_moves: @forced_moves, bin, counts }
+}
+
+// They differ at most in their hash tables, which no code can see.
+pub spec fn is_copy<Bin: Key + Copy + Owned>(a: FinalRun<Bin>, b: FinalRun<Bin>) -> Bool {
+  identical(a.weights.log_weights.entry_list(), b.weights.log_weights.entry_list())
+    and identical(a.weights.least_log_weight, b.weights.least_log_weight)
+    and identical(a.counts.entry_list(), b.counts.entry_list())
+    and a.bin == b.bin
+    and a.proposals == b.proposals
+    and a.forced_moves == b.forced_moves
+}
+
+pub proof fn copies_are_identical<Bin: Key + Copy + Owned>(a: FinalRun<Bin>, b: FinalRun<Bin>) {
+  require is_copy(a, b)
+
+  claim identical(a, b)
+
+  maps_go_by_entries()
 }

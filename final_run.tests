@@ -32,39 +32,37 @@ test "huge log weights don't round away the visits" {
 }
 
 // The checksum is right, so only the contents can make this fail.
-fn load_forged(saved: SavedRun<Int>) -> FinalRun<Int> {
-  FinalRun<Int>.load(envelope.wrap(:final_run, bytes.encode(saved)))
+fn load_forged(bins: List<List<Int>>, saved: SavedRun) -> FinalRun<Int> {
+  FinalRun<Int>.load(packing.pack(:final_run, bins, saved))
 }
 
 test "a run that contradicts itself doesn't load" {
   var run = FinalRun.new(Weights.new(Map.of_pairs([(0, 0.0), (1, 1.0)])), 0)
   for bin in [0, 1, 1] { expect run.propose(bin, 0.0) }
-  saved = run.to_saved()
-  expect load_forged(saved).to_saved() == saved
+  (bins, saved) = (run.saved_bins(), run.to_saved())
+  expect load_forged(bins, saved).save() == run.save()
 
-  forged = each(
-    SavedRun { ..saved, proposals: 2 },
-    SavedRun { ..saved, proposals: 4 },
-    SavedRun { ..saved, forced_moves: 4 },
-    SavedRun { ..saved, bin: 2 },
-    SavedRun { ..saved, counts: Map.of_pairs([(0, 0), (1, 3)]) },
-    SavedRun { ..saved, counts: Map.of(List.filled_by(256, bin => bin), bin => (bin, 1 << 56)) },
-    SavedRun { ..saved, log_weights: Map.of_pairs([(0, F64.nan())]) },
-    SavedRun { ..saved, log_weights: Map.of_pairs([(0, F64.infinity())]) },
+  many_bins = List.filled_by(256, bin => bin)
+  (forged_bins, forged) = each<(List<List<Int>>, SavedRun)>(
+    (bins, SavedRun { ..saved, proposals: 2 }),
+    (bins, SavedRun { ..saved, proposals: 4 }),
+    (bins, SavedRun { ..saved, forced_moves: 4 }),
+    (bins, SavedRun { ..saved, counts: [0, 3] }),
+    (bins, SavedRun { ..saved, counts: [3] }),
+    (bins, SavedRun { ..saved, log_weights: [0.0, F64.nan()] }),
+    (bins, SavedRun { ..saved, log_weights: [0.0, F64.infinity()] }),
+    ([[0, 1], many_bins, [1]], SavedRun { ..saved, counts: many_bins.map(_ => Size.largest()) }),
+    ([[0, 1], [0, 1], [2]], saved),
+    ([[0, 0], [0, 1], [1]], saved),
+    ([[0, 1], [1, 1], [1]], saved),
+    ([[0, 1], [0, 1], []], saved),
   )
-  expect load_forged(forged) fails :inconsistent
+  expect load_forged(forged_bins, forged) fails :inconsistent
 }
 
 test "runs with more proposals than can be counted aren't pooled" {
-  counts = Map<Int, Size>.of_pairs([(0, 1 << 55)])
-  run = load_forged(SavedRun {
-    log_weights: Map(),
-    proposals: 1 << 55,
-    forced_moves: 0,
-    bin: 0,
-    counts,
-  })
-
+  saved = SavedRun { log_weights: [], counts: [1 << 55], proposals: 1 << 55, forced_moves: 0 }
+  run = load_forged([[], [0], [0]], saved)
   expect Pool.new([run, run]).visits(0) == 1 << 56
   expect Pool.new([run, run, run]) fails CannotPool { position: 2, reason: :too_many_proposals }
 }

@@ -15,6 +15,7 @@ import ./rules/acceptance
 import ./rules/envelope
 import ./rules/evenness { Histogram }
 import ./rules/frozen
+import ./rules/packing
 import ./rules/penalties { Penalty }
 import ./rules/shares
 import ./rules/tours { Tours }
@@ -49,7 +50,7 @@ pub data Options {
 const tours_per_unit_penalty = 25
 
 // Up to a constant, a bin's penalty tends to the log of how common it naturally is.
-data Tally { penalty: Penalty, visits: Size }
+internal data Tally { penalty: Penalty, visits: Size }
 
 pub type Tuner<Bin: Key + Copy + Owned> {
   pub readonly options: Options,
@@ -421,27 +422,14 @@ pub fn Tuner.penalty(self, bin: Bin) -> F64? {
 
 // Returns bytes for `load`. It can only fail if the bin's type contains itself.
 pub fn Tuner.save<Bin: Key + Copy + Owned + Bytes<Anywhere>>(self) -> List<u8> fails TooDeep {
-  var contents = List<u8>()
-  bytes.encode_deep_to(@to_saved(), edit contents)
-  envelope.wrap(:tuner, contents)
+  packing.pack(:tuner, @bins(), @to_saved())
 }
 
 // Returns a tuner that goes on exactly as the one that was saved would have.
 pub fn Tuner.load<Bin: Key + Copy + Owned + Bytes<Anywhere>>(save: [u8]) -> Tuner<Bin>
     fails InvalidSave {
-  claim if succeeds {
-    envelope.is_intact(:tuner, save) and result.to_saved().is_sound()
-  }
-
-  claim if envelope.is_intact(:tuner, save) {
-    if bytes.try_decode<SavedTuner<Bin>>(envelope.contents_of(save)) is some(saved)
-        and saved.is_sound() {
-      succeeds and identical(result.to_saved(), saved)
-    }
-  }
-
-  saved = bytes.try_decode<SavedTuner<Bin>>(envelope.open(:tuner, save)) else fail :unreadable
-  saved.to_tuner() else fail :inconsistent
+  (bins, saved) = packing.unpack<List<Bin>, SavedTuner>(:tuner, save)
+  saved.to_tuner(bins) else fail :inconsistent
 }
 
 // The claims above are written in these terms.

@@ -172,8 +172,8 @@ test "half a million bins are discovered, and pass the test" {
 }
 
 // The checksum is right, so only the contents can make this fail.
-fn load_forged(saved: SavedTuner<Int>) -> Tuner<Int> {
-  Tuner<Int>.load(envelope.wrap(:tuner, bytes.encode(saved)))
+fn load_forged(saved: SavedTuner) -> Tuner<Int> {
+  Tuner<Int>.load(packing.pack(:tuner, List.filled_by(saved.tallies.size, bin => bin), saved))
 }
 
 test "every tuner that's a few calls old loads as it was saved" {
@@ -200,7 +200,7 @@ test "every tuner that's a few calls old loads as it was saved" {
   }
 }
 
-fn with_penalty(take saved: SavedTuner<Int>, bin: Int, penalty: Penalty) -> SavedTuner<Int> {
+fn with_penalty(take saved: SavedTuner, bin: Int, penalty: Penalty) -> SavedTuner {
   saved.tallies[bin].penalty = penalty
   saved
 }
@@ -215,7 +215,7 @@ test "a tuner that contradicts itself doesn't load" {
   expect load_forged(saved).to_saved() == saved and load_forged(unused).to_saved() == unused
 
   forged = each(
-    SavedTuner { ..unused, tallies: Map(), test_visits: [], is_missing_from_tour: [] },
+    SavedTuner { ..unused, tallies: [], test_visits: [], is_missing_from_tour: [] },
     SavedTuner { ..unused, position: 1 },
     SavedTuner { ..saved, position: 3 },
     SavedTuner { ..saved, proposals: 8 },
@@ -244,6 +244,13 @@ test "a tuner that contradicts itself doesn't load" {
   expect load_forged(forged) fails :inconsistent
 }
 
+test "a tuner doesn't load unless each tally has a bin of its own" {
+  var tuner = Tuner.new(0)
+  tuner.steer([0, 1])
+  bins = each<List<Int>>([0], [0, 0], [0, 1, 2])
+  expect Tuner<Int>.load(packing.pack(:tuner, bins, tuner.to_saved())) fails :inconsistent
+}
+
 test "a tuner doesn't load with a pass that didn't halve its step" {
   var tuner = Tuner.new(0)
   tuner.steer([0, 0])
@@ -255,7 +262,7 @@ test "a tuner doesn't load with a pass that didn't halve its step" {
 test "a tuner that loads from edited contents goes on working" {
   var original = Tuner.new(0, eager)
   original.steer([0, 1, 2, 0, 1, 2, 0, 1, 1])
-  var contents = bytes.encode(original.to_saved())
+  var contents = copy envelope.open(:tuner, original.save())
   at = each(0..contents.size)
   for byte in 0..256 {
     contents[at] = u8(byte)

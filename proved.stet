@@ -2,10 +2,13 @@
 // them proved for a record that holds a text and a variant, as well as for Int.
 
 import bytes { Anywhere, Bytes }
+import ./final_run
 import ./flatwalk { FinalRun, Pool, Tuner }
+import ./rules/envelope
+import ./rules/packing
 
 pub type Shape = leaf | tree(Int)
-pub data Case { name: Text, shape: Shape }
+pub data Case is Bytes { name: Text, shape: Shape }
 
 pub fn with_int_bins(bin: Int) { call_everything(bin) }
 pub fn with_record_bins(bin: Case) { call_everything(bin) }
@@ -19,7 +22,7 @@ fn call_everything<Bin: Key + Copy + Owned + Bytes<Anywhere>>(bin: Bin) {
   var run = FinalRun.new(tuner.freeze(), bin)
   _ = run.propose(bin, 0.5)
   _ = (run.estimates(), run.weights.sample_weight(bin))
-  _ = (Tuner<Bin>.load(tuner.save()), FinalRun<Bin>.load(run.save()), Pool.new([run]).estimates())
+  _ = Pool.new([run]).estimates()
   call_reloading_proofs(bin)
 }
 
@@ -28,27 +31,44 @@ fn call_reloading_proofs<Bin: Key + Copy + Owned + Bytes<Anywhere>>(bin: Bin) {
   flatwalk.twins_add_alike(edit tuner, edit twin, bin)
   _ = flatwalk.twins_propose_alike(edit tuner, edit twin, bin, 0.5, 0.0)
   _ = flatwalk.proposing_stays_sound(edit tuner, bin, 0.5, 0.0)
-  _ = flatwalk.reload_tuner(tuner)
+  _ = (reload_tuner(tuner), load_tuner<Bin>([]), load_run<Bin>([]))
   _ = reload_run(FinalRun.new(tuner.freeze(), bin))
 
   // No proof needs this step. It has the lemma proved for both types of bin.
   proof flatwalk.twins_answer_alike(tuner, tuner, bin)
 }
 
-// Every final run can be saved, and loads as the very same value.
-fn reload_run<Bin: Key + Copy + Owned + Bytes<Anywhere>>(run: FinalRun<Bin>) -> FinalRun<Bin> {
-  claim succeeds and identical(result, run)
+// A sound save loads as the tuner's twin. proofs/reloading.stet has the rest of the argument.
+fn reload_tuner<Bin: Key + Copy + Owned + Bytes<Anywhere>>(tuner: Tuner<Bin>) -> Tuner<Bin> {
+  claim if tuner.has_sound_save() {
+    (fails TooDeep {}) or (succeeds and result.is_twin_of(tuner))
+  }
 
-  proof maps_go_by_entries()
-  FinalRun<Bin>.load(run.save())
+  save = tuner.save()
+  (bins, saved) = packing.unpack<List<Bin>, flatwalk.SavedTuner>(:tuner, save)
+  prove bins == tuner.bins() and identical(saved, tuner.to_saved())
+  Tuner<Bin>.load(save)
 }
 
-// This isn't claimed on `load` itself, since other bins may be read by a user's own code.
-pub fn no_bytes_crash_loading(save: [u8]) {
+fn load_tuner<Bin: Key + Copy + Owned + Bytes<Anywhere>>(save: [u8]) -> Tuner<Bin> {
   claim never panics
+  claim if succeeds { envelope.is_intact(:tuner, save) and result.has_sound_save() }
 
-  _ = Tuner<Int>.load(save) catch _ {}
-  _ = Tuner<Case>.load(save) catch _ {}
-  _ = FinalRun<Int>.load(save) catch _ {}
-  _ = FinalRun<Case>.load(save) catch _ {}
+  Tuner<Bin>.load(save)
+}
+
+fn load_run<Bin: Key + Copy + Owned + Bytes<Anywhere>>(save: [u8]) -> FinalRun<Bin> {
+  claim never panics
+  claim if succeeds { envelope.is_intact(:final_run, save) }
+
+  FinalRun<Bin>.load(save)
+}
+
+// Every final run's save loads as the very same value.
+fn reload_run<Bin: Key + Copy + Owned + Bytes<Anywhere>>(run: FinalRun<Bin>) -> FinalRun<Bin> {
+  claim (fails TooDeep {}) or (succeeds and identical(result, run))
+
+  loaded = FinalRun<Bin>.load(run.save())
+  proof final_run.copies_are_identical(loaded, run)
+  loaded
 }

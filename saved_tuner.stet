@@ -2,12 +2,12 @@
 
 part of flatwalk
 
-// Its lists are in the order of `tallies`.
-data SavedTuner<Bin: Key + Copy + Owned> {
+// All but the bins themselves. Each list is in their order.
+internal data SavedTuner {
   options: Options,
   proposals: Size,
   forced_moves: Size,
-  tallies: Map<Bin, Tally>,
+  tallies: List<Tally>,
   test_visits: List<Size>,
   longest_tour: Size,
   tour_length: Size,
@@ -17,14 +17,14 @@ data SavedTuner<Bin: Key + Copy + Owned> {
   has_passed_since_disruption: Bool,
 }
 
-SavedTuner<Bin: Key + Copy + Owned + Bytes<For>> is Bytes { is_saved = true }
+pub SavedTuner is Bytes { is_saved = true }
 
-fn Tuner.to_saved(self) -> SavedTuner<Bin> {
+internal fn Tuner.to_saved(self) -> SavedTuner {
   SavedTuner {
     options: @options,
     proposals: @proposals,
     forced_moves: @forced_moves,
-    tallies: copy @tallies,
+    tallies: @tallies.values(),
     test_visits: copy @histogram.counts,
     longest_tour: @tours.longest,
     tour_length: @tours.length,
@@ -36,9 +36,10 @@ fn Tuner.to_saved(self) -> SavedTuner<Bin> {
 }
 
 // Returns none if the numbers contradict each other.
-fn SavedTuner.to_tuner(take self) -> Tuner<Bin>? {
-  claim (result is not none) == (old self).is_sound()
-  claim if result is some(tuner) { identical(tuner.to_saved(), old self) }
+fn SavedTuner.to_tuner<Bin: Key + Copy + Owned>(self, bins: [Bin]) -> Tuner<Bin>? {
+  claim (result is not none)
+    == (@is_sound() and bins.size == @tallies.size and bins.all_distinct(bin => bin))
+  claim if result is some(tuner) { identical(tuner.to_saved(), self) and tuner.bins() == bins }
 
   is_consistent = @has_matching_sizes()
     and @has_sound_counts()
@@ -52,7 +53,7 @@ fn SavedTuner.to_tuner(take self) -> Tuner<Bin>? {
     options: @options,
     proposals: @proposals,
     forced_moves: @forced_moves,
-    tallies: @tallies,
+    tallies: try packing.join(bins, @tallies),
     histogram: Histogram.resume(@test_visits),
     tours: try Tours.resume(@longest_tour, @tour_length, @is_missing_from_tour),
     position: @position,
@@ -69,7 +70,7 @@ fn SavedTuner.has_matching_sizes(self) -> Bool {
 }
 
 fn SavedTuner.has_sound_counts(self) -> Bool {
-  @proposals == @tallies.values().sum(tally => i128(tally.visits)) and @forced_moves <= @proposals
+  @proposals == @tallies.sum(tally => i128(tally.visits)) and @forced_moves <= @proposals
 }
 
 // Each visit added a whole number of today's steps, and at most 1. The first bin started from 0.
@@ -81,8 +82,8 @@ fn SavedTuner.has_sound_penalties(self) -> Bool {
   if not @inverse_step.is_power_of_two() { return false }
 
   step = i128(penalties.of_step(@inverse_step))
-  first = @tallies.value_at(0)
-  first.penalty <= i128(first.visits) * penalties.one and @tallies.all((_, tally) => {
+  first = @tallies[0]
+  first.penalty <= i128(first.visits) * penalties.one and @tallies.all(tally => {
     tally.penalty % step == 0
       and tally.visits * step <= tally.penalty <= i128(@proposals) * penalties.one
   })
@@ -101,7 +102,7 @@ fn SavedTuner.has_sound_test(self) -> Bool {
   for position, count in @test_visits {
     was_in_last_pass = @has_passed_since_disruption or (position == 0 and @inverse_step > 1)
     earlier = if was_in_last_pass { max(@options.min_visits, @inverse_step / 2) } else { 0 }
-    if @tallies.value_at(position).visits < earlier + count { return false }
+    if @tallies[position].visits < earlier + count { return false }
   }
 
   var histogram = Histogram.resume(@test_visits)
@@ -120,7 +121,7 @@ fn SavedTuner.has_sound_tours(self) -> Bool {
   for position, is_missing in @is_missing_from_tour {
     invariant visits_to_seen == @visits_to_seen_before(position)
 
-    visits = @tallies.value_at(position).visits
+    visits = @tallies[position].visits
     if is_missing {
       if @test_visits[position] > 0 and not may_have_toured_all { return false }
     } else {
@@ -129,7 +130,7 @@ fn SavedTuner.has_sound_tours(self) -> Bool {
     }
   }
 
-  most_earlier_tours = @tallies.value_at(0).visits - Int(not @is_missing_from_tour[0])
+  most_earlier_tours = @tallies[0].visits - Int(not @is_missing_from_tour[0])
   @tour_length <= visits_to_seen
     and @longest_tour <= @proposals <= i128(most_earlier_tours) * @longest_tour + @tour_length
     and (may_have_toured_all or not @has_passed_since_disruption)
@@ -140,7 +141,7 @@ fn SavedTuner.had_last_visit_in_current_bin(self) -> Bool {
 
   if @proposals == 0 { return @position == 0 }
 
-  @tallies.value_at(@position).visits > 0
+  @tallies[@position].visits > 0
     and (@test_visits[@position] > 0 or @test_visits.all(count => count == 0))
     and (not @is_missing_from_tour[@position] or @tour_length == 0)
 }
@@ -149,7 +150,7 @@ fn SavedTuner.had_last_visit_in_current_bin(self) -> Bool {
 
 spec fn SavedTuner.is_sound(self) -> Bool {
   @has_matching_sizes()
-    and @proposals == @tallies.values().sum(tally => tally.visits)
+    and @proposals == @tallies.sum(tally => tally.visits)
     and @forced_moves <= @proposals
     and @keeps_penalty_rules()
     and @keeps_test_rules()
@@ -198,10 +199,10 @@ spec fn SavedTuner.keeps_position_rules(self) -> Bool {
 }
 
 // A position past the end stands for a bin that's about to be discovered.
-spec fn SavedTuner.visits_at(self, at: Int) -> Int { @tallies.values().get(at)?.visits else 0 }
+spec fn SavedTuner.visits_at(self, at: Int) -> Int { @tallies.get(at)?.visits else 0 }
 
 spec fn SavedTuner.penalty_at(self, at: Int) -> Int {
-  @tallies.values().get(if at < @tallies.size { at } else { @position })?.penalty else 0
+  @tallies.get(if at < @tallies.size { at } else { @position })?.penalty else 0
 }
 
 spec fn SavedTuner.is_seen(self, at: Int) -> Bool { @is_missing_from_tour.get(at) == false }

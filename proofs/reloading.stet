@@ -5,25 +5,26 @@ part of flatwalk
 // Every tuner's save is sound, since each way to make or change a tuner leaves it so.
 
 internal fn starts_sound<Bin: Key + Copy + Owned>(start: Bin, options: Options) -> Tuner<Bin> {
-  claim result.to_saved().is_sound()
+  claim result.has_sound_save()
 
   Tuner.new(start, options)
 }
 
 internal fn adding_stays_sound<Bin: Key + Copy + Owned>(edit tuner: Tuner<Bin>, bin: Bin) {
-  claim if (old tuner).to_saved().is_sound() { tuner.to_saved().is_sound() }
+  claim if (old tuner).has_sound_save() { tuner.has_sound_save() }
   claim if (old tuner).tallies.has(bin) {
     identical(tuner, old tuner)
   } else {
-    tuner.to_saved().has_added((old tuner).to_saved(), bin)
+    tuner.bins() == (old tuner).bins() + [bin]
+      and tuner.to_saved().has_added((old tuner).to_saved())
   }
 
   before = tuner.to_saved()
   tuner.add_bin(bin)
   after = tuner.to_saved()
-  prove if not before.tallies.has(bin) { after.has_added(before, bin) }
-  prove if before.is_sound() and after.has_added(before, bin) { after.is_sound() } by {
-    adding_keeps_rules(before, after, bin)
+  prove if not (old tuner).tallies.has(bin) { after.has_added(before) }
+  prove if before.is_sound() and after.has_added(before) { after.is_sound() } by {
+    adding_keeps_rules(before, after)
   }
 }
 
@@ -33,43 +34,23 @@ internal fn proposing_stays_sound<Bin: Key + Copy + Owned>(
   random: F64,
   log_ratio: F64,
 ) -> Bool fails InvalidProposal {
-  claim if (old tuner).to_saved().is_sound() { tuner.to_saved().is_sound() }
+  claim if (old tuner).has_sound_save() { tuner.has_sound_save() }
 
   before = tuner.to_saved()
+  spec disrupts = tuner.is_disrupted_by(to, log_ratio)
   is_accepted = propose_to(edit tuner, to, random, log_ratio)
   after = tuner.to_saved()
   prove tours.is_possible(tuner.tours.longest, tuner.tours.length, tuner.tours.is_missing)
   prove if before.is_sound() { after.is_sound() } by {
-    visit_keeps_penalty_rules(before, after, before.is_disrupted_by(to, log_ratio))
-    visit_keeps_test_rules(before, after, before.is_disrupted_by(to, log_ratio))
-    visit_keeps_tour_rules(before, after, before.is_disrupted_by(to, log_ratio))
+    visit_keeps_penalty_rules(before, after, disrupts)
+    visit_keeps_test_rules(before, after, disrupts)
+    visit_keeps_tour_rules(before, after, disrupts)
   }
 
   is_accepted
 }
 
-// A sound save loads, as a twin: a tuner that has the same save.
-internal fn reload_tuner<Bin: Key + Copy + Owned + Bytes<Anywhere>>(tuner: Tuner<Bin>) -> Tuner<Bin>
-    fails TooDeep | InvalidSave {
-  claim if tuner.to_saved().is_sound() { succeeds and result.is_twin_of(tuner) }
-
-  proof maps_go_by_entries()
-  saved = tuner.to_saved()
-  save = tuner.save()
-  prove bytes.is_lossless<SavedTuner<Bin>>()
-  prove envelope.is_intact(:tuner, save) and bytes.spells(envelope.contents_of(save), saved)
-  decoded = bytes.try_decode<SavedTuner<Bin>>(envelope.open(:tuner, save))
-  prove decoded is not none
-  prove decoded is some(d) and d.tallies.keys() == saved.tallies.keys()
-  prove decoded is some(d) and d.tallies.values() == saved.tallies.values()
-  prove decoded is some(d) and d.test_visits == saved.test_visits
-  prove decoded is some(d) and d.is_missing_from_tour == saved.is_missing_from_tour
-  prove decoded is some(d) and identical(d.tallies, saved.tallies)
-  prove identical(decoded, some(saved))
-  Tuner<Bin>.load(save)
-}
-
-// Twins give the same answers, and are still twins after any call.
+// Twins are tuners with the same save. They give the same answers, and stay twins after any call.
 
 internal fn twins_propose_alike<Bin: Key + Copy + Owned>(
   edit a: Tuner<Bin>,
@@ -83,16 +64,15 @@ internal fn twins_propose_alike<Bin: Key + Copy + Owned>(
   }
 
   (a_before, b_before) = (a.to_saved(), b.to_saved())
-  is_same = propose_to(edit a, to, random, log_ratio) == propose_to(edit b, to, random, log_ratio)
+  a_accepts = propose_to(edit a, to, random, log_ratio)
+  b_accepts = propose_to(edit b, to, random, log_ratio)
   (a_after, b_after) = (a.to_saved(), b.to_saved())
-  prove if identical(a_before, b_before) { is_same and identical(a_after, b_after) } by {
-    prove is_same
-    prove a_after.tallies.keys() == b_after.tallies.keys()
-    prove a_after.position == b_after.position
-    only_one_follows(a_before, b_before, a_after, b_after, a_before.is_disrupted_by(to, log_ratio))
+  prove if (old a).is_twin_of(old b) { a_accepts == b_accepts and a.is_twin_of(b) } by {
+    twins_move_alike(old a, old b, a, b, to, random, log_ratio, a_accepts, b_accepts)
+    only_one_follows(a_before, b_before, a_after, b_after, (old a).is_disrupted_by(to, log_ratio))
   }
 
-  is_same
+  a_accepts == b_accepts
 }
 
 internal fn twins_add_alike<Bin: Key + Copy + Owned>(
@@ -122,6 +102,14 @@ internal proof fn twins_answer_alike<Bin: Key + Copy + Owned>(
   claim a.penalty(bin) == b.penalty(bin)
   claim a.freeze().log_weight(bin) == b.freeze().log_weight(bin)
   claim identical(a.estimates().entry_list(), b.estimates().entry_list())
+
+  twins_have_same_tallies(a, b)
+}
+
+proof fn twins_have_same_tallies<Bin: Key + Copy + Owned>(a: Tuner<Bin>, b: Tuner<Bin>) {
+  claim if a.is_twin_of(b) { identical(a.tallies, b.tallies) }
+
+  maps_go_by_entries()
 }
 
 // This says what `propose` does to a save.
@@ -132,22 +120,22 @@ fn propose_to<Bin: Key + Copy + Owned>(
   log_ratio: F64,
 ) -> Bool fails InvalidProposal {
   spec before = old tuner
+  spec disrupts = before.is_disrupted_by(to, log_ratio)
 
   claim if fails { identical(tuner, before) }
+  claim succeeds == acceptance.is_valid(random, log_ratio)
+  claim if succeeds { tuner.has_moved(before, to, random, log_ratio, result) }
   claim if succeeds {
     tuner.forced_moves == before.forced_moves + Int(log_ratio == F64.infinity())
   }
 
   claim if succeeds { tuner.to_saved().has_tallied_visit(before.to_saved()) }
   claim if succeeds {
-    tuner.to_saved()
-      .has_tested_visit(before.to_saved(), before.to_saved().is_disrupted_by(to, log_ratio))
+    tuner.to_saved().has_tested_visit(before.to_saved(), disrupts)
   }
 
   claim if succeeds { tuner.to_saved().has_toured_visit(before.to_saved()) }
-  claim if succeeds {
-    tuner.to_saved().follows(before.to_saved(), before.to_saved().is_disrupted_by(to, log_ratio))
-  }
+  claim if succeeds { tuner.to_saved().follows(before.to_saved(), disrupts) }
 
   is_accepted = tuner.propose(to, random, log_ratio)
   prove every at in 0..tuner.tallies.size {
@@ -173,16 +161,36 @@ fn propose_to<Bin: Key + Copy + Owned>(
   is_accepted
 }
 
-spec fn Tuner.is_twin_of(self, other: Tuner<Bin>) -> Bool {
-  identical(@to_saved(), other.to_saved())
+internal spec fn Tuner.has_sound_save(self) -> Bool { @to_saved().is_sound() }
+
+internal spec fn Tuner.is_twin_of(self, other: Tuner<Bin>) -> Bool {
+  @bins() == other.bins() and identical(@to_saved(), other.to_saved())
 }
 
-spec fn SavedTuner.is_disrupted_by(self, to: Bin, log_ratio: F64) -> Bool {
+spec fn Tuner.is_disrupted_by(self, to: Bin, log_ratio: F64) -> Bool {
   log_ratio == F64.infinity() or (log_ratio != -F64.infinity() and not @tallies.has(to))
 }
 
-spec fn SavedTuner.has_added(self, before: SavedTuner<Bin>, bin: Bin) -> Bool {
-  @tallies.keys() == before.tallies.keys() + [bin]
+spec fn Tuner.has_moved(
+  self,
+  before: Tuner<Bin>,
+  to: Bin,
+  random: F64,
+  log_ratio: F64,
+  is_accepted: Bool,
+) -> Bool {
+  opaque
+
+  discovers = not before.tallies.has(to) and log_ratio != -F64.infinity()
+  log_bias =
+    penalties.difference(before.penalty_or_guess(before.current()), before.penalty_or_guess(to))
+  is_accepted == (log_ratio != -F64.infinity() and acceptance.accepts(log_bias, log_ratio, random))
+    and @current() == (if is_accepted { to } else { before.current() })
+    and @bins() == if discovers { before.bins() + [to] } else { before.bins() }
+}
+
+spec fn SavedTuner.has_added(self, before: SavedTuner) -> Bool {
+  @tallies.size == before.tallies.size + 1
     and @has_matching_sizes()
     and before.has_matching_sizes()
     and identical(self, SavedTuner {
@@ -201,7 +209,7 @@ spec fn SavedTuner.has_added(self, before: SavedTuner<Bin>, bin: Bin) -> Bool {
 }
 
 // One proposal takes `before` to `self`, if it leaves the walk at `position`, with these bins.
-spec fn SavedTuner.follows(self, before: SavedTuner<Bin>, disrupts: Bool) -> Bool {
+spec fn SavedTuner.follows(self, before: SavedTuner, disrupts: Bool) -> Bool {
   @has_matching_sizes()
     and before.has_matching_sizes()
     and (@tallies.size == before.tallies.size
@@ -213,7 +221,7 @@ spec fn SavedTuner.follows(self, before: SavedTuner<Bin>, disrupts: Bool) -> Boo
     and @has_toured_visit(before)
 }
 
-spec fn SavedTuner.has_tallied_visit(self, before: SavedTuner<Bin>) -> Bool {
+spec fn SavedTuner.has_tallied_visit(self, before: SavedTuner) -> Bool {
   before.inverse_step > 0 and every at in 0..@tallies.size {
     @visits_at(at) == before.visits_at(at) + Int(at == @position)
       and @penalty_at(at)
@@ -222,7 +230,7 @@ spec fn SavedTuner.has_tallied_visit(self, before: SavedTuner<Bin>) -> Bool {
   }
 }
 
-spec fn SavedTuner.has_tested_visit(self, before: SavedTuner<Bin>, disrupts: Bool) -> Bool {
+spec fn SavedTuner.has_tested_visit(self, before: SavedTuner, disrupts: Bool) -> Bool {
   judged = range_list(0, @tallies.size).map(position => {
     earlier = if disrupts { 0 } else { before.test_visits.get(position) else 0 }
     earlier + Int(position == @position)
@@ -239,7 +247,7 @@ spec fn SavedTuner.has_tested_visit(self, before: SavedTuner<Bin>, disrupts: Boo
   }
 }
 
-spec fn SavedTuner.has_toured_visit(self, before: SavedTuner<Bin>) -> Bool {
+spec fn SavedTuner.has_toured_visit(self, before: SavedTuner) -> Bool {
   is_complete = every at in 0..@tallies.size { before.is_seen(at) or at == @position }
   @longest_tour == max(before.longest_tour, before.tour_length + 1)
     and @tour_length == (if is_complete { 0 } else { before.tour_length + 1 })
@@ -248,32 +256,48 @@ spec fn SavedTuner.has_toured_visit(self, before: SavedTuner<Bin>) -> Bool {
     }
 }
 
-proof fn only_one_follows<Bin: Key + Copy + Owned>(
-  a_before: SavedTuner<Bin>,
-  b_before: SavedTuner<Bin>,
-  a: SavedTuner<Bin>,
-  b: SavedTuner<Bin>,
+proof fn twins_move_alike<Bin: Key + Copy + Owned>(
+  a_before: Tuner<Bin>,
+  b_before: Tuner<Bin>,
+  a: Tuner<Bin>,
+  b: Tuner<Bin>,
+  to: Bin,
+  random: F64,
+  log_ratio: F64,
+  a_accepts: Bool,
+  b_accepts: Bool,
+) {
+  require a_before.is_twin_of(b_before)
+  require a.has_moved(a_before, to, random, log_ratio, a_accepts)
+  require b.has_moved(b_before, to, random, log_ratio, b_accepts)
+
+  claim a_accepts == b_accepts and a.bins() == b.bins() and a.position == b.position
+  claim a_before.is_disrupted_by(to, log_ratio) == b_before.is_disrupted_by(to, log_ratio)
+
+  twins_have_same_tallies(a_before, b_before)
+}
+
+proof fn only_one_follows(
+  a_before: SavedTuner,
+  b_before: SavedTuner,
+  a: SavedTuner,
+  b: SavedTuner,
   disrupts: Bool,
 ) {
   require identical(a_before, b_before)
     and a.follows(a_before, disrupts)
     and b.follows(b_before, disrupts)
-  require a.tallies.keys() == b.tallies.keys()
+  require a.tallies.size == b.tallies.size
     and a.position == b.position
     and a.forced_moves == b.forced_moves
 
   claim identical(a, b)
 
-  maps_go_by_entries()
-  prove a.tallies.values() == b.tallies.values()
+  prove a.tallies == b.tallies
 }
 
-proof fn adding_keeps_rules<Bin: Key + Copy + Owned>(
-  before: SavedTuner<Bin>,
-  after: SavedTuner<Bin>,
-  bin: Bin,
-) {
-  require before.is_sound() and after.has_added(before, bin)
+proof fn adding_keeps_rules(before: SavedTuner, after: SavedTuner) {
+  require before.is_sound() and after.has_added(before)
 
   claim after.keeps_penalty_rules() and after.keeps_test_rules()
   claim after.keeps_tour_rules() and after.keeps_position_rules()
@@ -283,11 +307,7 @@ proof fn adding_keeps_rules<Bin: Key + Copy + Owned>(
   seen_visits_grow(before, after, after.tallies.size)
 }
 
-proof fn visit_keeps_penalty_rules<Bin: Key + Copy + Owned>(
-  before: SavedTuner<Bin>,
-  after: SavedTuner<Bin>,
-  disrupts: Bool,
-) {
+proof fn visit_keeps_penalty_rules(before: SavedTuner, after: SavedTuner, disrupts: Bool) {
   require before.keeps_penalty_rules() and after.follows(before, disrupts)
 
   claim after.keeps_penalty_rules()
@@ -304,22 +324,14 @@ proof fn visit_keeps_penalty_rules<Bin: Key + Copy + Owned>(
   }
 }
 
-proof fn visit_keeps_test_rules<Bin: Key + Copy + Owned>(
-  before: SavedTuner<Bin>,
-  after: SavedTuner<Bin>,
-  disrupts: Bool,
-) {
+proof fn visit_keeps_test_rules(before: SavedTuner, after: SavedTuner, disrupts: Bool) {
   require before.keeps_test_rules() and after.follows(before, disrupts)
   require after.inverse_step <= 1 + after.proposals - after.test_visits.sum()
 
   claim after.keeps_test_rules()
 }
 
-proof fn visit_keeps_tour_rules<Bin: Key + Copy + Owned>(
-  before: SavedTuner<Bin>,
-  after: SavedTuner<Bin>,
-  disrupts: Bool,
-) {
+proof fn visit_keeps_tour_rules(before: SavedTuner, after: SavedTuner, disrupts: Bool) {
   require before.keeps_tour_rules() and after.follows(before, disrupts)
   require before.tour_length <= before.longest_tour
   require tours.is_possible(before.longest_tour, before.tour_length, before.is_missing_from_tour)
@@ -343,11 +355,7 @@ proof fn only_one_missing(is_missing: [Bool], only: Int) {
   if not is_missing.is_empty() { only_one_missing(is_missing[..is_missing.size - 1], only) }
 }
 
-proof fn seen_visits_grow<Bin: Key + Copy + Owned>(
-  before: SavedTuner<Bin>,
-  after: SavedTuner<Bin>,
-  end: Int,
-) {
+proof fn seen_visits_grow(before: SavedTuner, after: SavedTuner, end: Int) {
   require every at in 0..end {
     after.visits_at(at) >= before.visits_at(at) and (after.is_seen(at) or not before.is_seen(at))
   }

@@ -5,7 +5,7 @@ import flatwalk { Estimate, FinalRun, Tuner, Weights }
 import random
 
 type Count = no_heads | heads(Int)
-data Label { name: Text, count: Count }
+data Label is Bytes { name: Text, count: Count }
 
 fn label_of(heads: Int) -> Label {
   Label { name: "\"pile\"\nou été", count: if heads == 0 { :no_heads } else { :heads(heads) } }
