@@ -1,5 +1,6 @@
 // To reload is to save, load, and go on with the loaded one.
 import bytes { Bytes }
+import codec
 import flatwalk { FinalRun, Options, Tuner, Weights }
 
 const forced = F64.infinity()
@@ -79,6 +80,19 @@ test "a final run keeps its counts, the order of its bins and every bit of its w
   expect run.estimates() == estimates and run.estimates().keys() == ["c", "a", "b"]
   expect run.weights.log_weights.keys() == ["b", "a"]
   expect run.weights.least_log_weight.bits() == F64(-0.0).bits()
+}
+
+// Another process wrote these. Users keep such saves, so they have to go on loading.
+const old_tuner_save = "ZmxhdHdhbGt0awAAAAAAAABiQWFBYosYKPRajYMekBSeZ8CH20XduOyI94X4AwODc7bTv0DC"
+  + "4i1DHOviNho/GFACAaIC7gCKkQIfAAAAAAAAAAIBHwAAAAAAAAABQgIBAAEAQgEBAD5T8Qo="
+
+const old_run_save = "ZmxhdHdhbGtyRgAAAAAAAABjYkFiQWFjQWNBYUFiYUFhhBgoaLSH23riBPECAAAAAAAA+D8A"
+  + "AAAAAAAAgABDAQIBd/LLdg=="
+
+test "saves from the first version load" {
+  tuner = Tuner<Text>.load(codec.from_base64(old_tuner_save) else panic("it's base64"))
+  run = FinalRun<Text>.load(codec.from_base64(old_run_save) else panic("it's base64"))
+  expect tuner.save() == almost_even().save() and run.save() == short_run().save()
 }
 
 // Each shorter prefix, each added byte and each change of one byte.
