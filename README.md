@@ -50,6 +50,103 @@ demo/main.stet sets a tuned walk beside a plain one and the exact answers. Build
 | `weights.sample_weight(bin)` | Gives each visit's weight in an unbiased mean of anything else that you measure. |
 | `weights.accepts(from, to, random, log_ratio)` | Decides a move, and records nothing. |
 | `weights.log_weights`, `Weights.new(log_weights)` | Give the weights as a Map that you can save, and rebuild them. You can give it any finite numbers of your own, and only their differences matter. |
+| `tuner.save()`, `run.save()` | Return bytes for you to store, and change nothing. |
+| `Tuner<Bin>.load(save)`, `FinalRun<Bin>.load(save)` | Return one that [goes on as the original would](#saving-and-loading), or fail with `InvalidSave`. |
+| `Pool.new(runs)` | [Pools a list of final runs](#pooling-final-runs), or fails with `CannotPool`. |
+| `pool.proposals`, `visits(bin)`, `estimates()` | Give the runs' totals, and each visited bin's `share`, `log_share` and `relative_error`. |
+
+## A job that stops, carries on and pools
+Each time that you run this program, it makes 500,000 more proposals, and keeps the job in a file. The first three times, it tunes. After that, it adds a final run and pools all that it has. The twelfth time, it prints "0.95 ± 0.03 in a billion".
+
+```stet
+import bytes { Bytes }
+import io
+import random
+import local/flatwalk { FinalRun, Pool, Tuner }
+
+data Job is Bytes { rng: random.Rng, coins: u32, tuner: List<u8>, runs: List<List<u8>> }
+
+fn main() {
+  var job = read_job()
+  var tuner = Tuner<Int>.load(job.tuner)
+  if tuner.is_settled() {
+    // Each run starts where tuning ended, and takes new random numbers.
+    var run = FinalRun.new(tuner.freeze(), tuner.current()), coins = job.coins
+    for _ in 0..500_000 {
+      next = coins ^ (1 << job.rng.below(30))
+      if run.propose(next.count_ones(), job.rng.float()) { coins = next }
+    }
+
+    job.runs.push(run.save())
+  } else {
+    for _ in 0..500_000 {
+      next = job.coins ^ (1 << job.rng.below(30))
+      if tuner.propose(next.count_ones(), job.rng.float()) { job.coins = next }
+    }
+
+    job.tuner = tuner.save()
+  }
+
+  io.save("job.bin", bytes.encode(job))
+
+  pool = Pool.new(job.runs.map(save => FinalRun<Int>.load(save)))
+  if pool.estimates().get(30) is some(all_heads) and all_heads.relative_error is some(error) {
+    billionths = all_heads.share * 1e9
+    Console.print("{billionths.to_fixed(2)} ± {(billionths * error).to_fixed(2)} in a billion")
+  }
+}
+
+fn read_job() -> Job {
+  saved = io.read("job.bin") catch e {
+    if e.reason is not :missing { fail e }
+    return Job { rng: random.new(1), coins: 0, tuner: Tuner.new(0).save(), runs: [] }
+  }
+
+  bytes.try_decode<Job>(saved) else panic("job.bin is damaged")
+}
+```
+
+To use several machines, give each the same settled tuner and state, and its own random numbers, such as `random.stream(seed, machine)` with machines numbered from 1. Then pool the runs that they send back.
+
+### Saving and loading
+A loaded tuner or final run gives exactly the answers that the original would have, now and after any further calls. Loading is no visit, discovery or forced move. A save doesn't hold your walk's state or its random numbers, so store those with it.
+
+Whole numbers and texts can be saved as they are. If your bin is a variant or a record, add `import bytes { Bytes }` and a line such as `Shape is Bytes`. A program that never saves needs neither. If a bin's type contains itself, `save` fails with `TooDeep` past the 256 levels that Stet's format can read.
+
+| `InvalidSave` | Meaning |
+|-|-|
+| `:too_short`, `:too_long` | It isn't the size that it says it is, as when it's cut short or has bytes added. |
+| `:not_a_save` | It doesn't begin as a save does. |
+| `:damaged` | It doesn't match its checksum. |
+| `:wrong_kind` | It's a tuner's save and you loaded it as a final run, or the reverse. |
+| `:unreadable` | Its contents can't be read, probably since they're for another type of bin. |
+| `:inconsistent` | Its numbers contradict each other, as when the visits don't add up to the proposals. |
+
+The checksum catches accidents, and isn't a signature. Someone who edits a save, and keeps its checksum right and its numbers consistent, can load a state that no walk reached. Nor does a save name its type of bin, so it loads as any other type that can read those bins.
+
+A save's size and time grow with the bins, and not with the proposals. For a million whole-number bins, we measured about 20 MB, 50 ms to save and 100 ms to load.
+
+### Pooling final runs
+A pool's shares are those of one run with all the visits. It lists exactly the visited bins, including any that tuning never saw. The runs aren't changed, and their order affects no number, but for rounding. A run with no proposals is checked and then ignored, and an empty list gives no proposals and no estimates.
+
+`CannotPool` has the `position` of the first run that's at fault, from 0, and a `reason`:
+
+| `reason` | Meaning |
+|-|-|
+| `:different_weights` | It doesn't list the first run's bins with equal log weights, in any order. Even adding the same to each makes them different. |
+| `:forced_move` | Its weights are right, but it has had a forced move, and an error bar would hide that bias. |
+| `:too_many_proposals` | No run has either fault, but this one takes the total past 2^56, which is the most that a run can count. |
+
+`relative_error` is the share's standard error as a fraction of the share, which is also about the error of `log_share`. For each of the k runs with proposals, let p be its fraction of the bin's visits, and q its fraction of all visits when each counts for its sample weight:
+
+    relative_error = sqrt(k / (k - 1) * sum of (p - q)^2)
+
+It's none if k is 1. Otherwise it's finite, even if the share is too small for a float. It only measures how much the runs disagree, so it has limits that pooling can't check for you:
+- **Each run needs its own random numbers.** Runs that load the same saved generator repeat each other.
+- **Listing a run twice makes the error too small.** So does listing both an earlier and a later save of one run.
+- **Few or short runs make it unreliable.** From two or three runs, it can be several times too small by luck, so use ten or more. Each should be many times as long as tuning's `longest_tour()`, since short runs from one state share a bias that the error doesn't show.
+
+Pooling's time grows with the total of the runs' bins. Ten runs of a million bins each took about 2 s.
 
 ## Getting right answers
 - **Report every proposal,** even one that stays in its bin, each with a fresh random number.
@@ -136,11 +233,26 @@ These hold for calls that return, and for two types of bin: Int, and a record th
 - They list exactly the bins that have had a visit.
 - Each `log_share` is the bin's log, minus ln of the sum of exp of every listed bin's log, and `share` is exp of that. In tuning, a bin's log is its penalty minus the largest. In a final run, it's ln(visits) minus how far its log weight is above the least of any visited bin.
 
+**Saving and loading:**
+- Whatever `save` returns loads. A final run loads as the same value. A tuner loads as one that gives the same answers as the original, and still does after any proposals and added bins.
+- Loading fails for a save that's cut short, has bytes added or any one byte changed, or is of the other kind. No bytes make it panic.
+- Whatever loads keeps the rules above from then on. Its visits add up to its proposals, which are at least its forced moves, and it can be saved and loaded again. In a tuner, the step, the penalties, the test and the tours also fit those visits, by the rules in saved_tuner.stet.
+
+**Pooling:**
+- It succeeds exactly when every run has the first one's weights and no forced move, and the proposals total at most 2^56. If a run has one of those two faults, it names the first such run, and its weights if it has both.
+- All the runs in a pool give each bin the same log weight, even a bin that isn't listed.
+- The pool's proposals, and each bin's visits, are the sums of the runs'.
+- Its estimates list exactly the visited bins. Their shares and logs come from the final run's formula above, on the total visits.
+- The error is none exactly when just one run has proposals.
+
 ### Where the proofs stop
-The prover can't follow `exp` and `ln`. It shows that the code works out the formulas above in floats, but not what their values are. Nor does it say anything about chance. So these are only tested:
+The prover can't follow `exp` and `ln`. It shows that the code works out the formulas above in floats, but not what their values are. Nor does it say anything about chance. These are only tested:
 - The chance of accepting a move, and that the shares are from 0 to 1, add up to 1 and are in their logs' order.
 - That tuning does settle, and the accuracy of the estimates and weights when it has.
 - That a final run is even and unbiased.
+- The value of a pooled error, that it's finite, and that it covers the exact answer about as often as it should.
+- That reordering the runs changes the shares and errors only by rounding.
+- Which reason a load fails with, that `save` fails only for a bin that's too deep, and that a save doesn't grow with the proposals.
 - Other types of bin.
 
-The tests use a plain model of the tuner, its weights, the final run and both estimates, and problems whose exact answers are known. The longest walks are in test/, which `stet test --scripts` runs. Overflow of the counters is checked at run time.
+The tests use a plain model of the tuner, its weights, the final run, both estimates and pooling, and problems whose exact answers are known. The longest walks are in test/, which `stet test --scripts` runs. Overflow of the counters is checked at run time.
