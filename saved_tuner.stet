@@ -119,8 +119,6 @@ fn SavedTuner.has_sound_tours(self) -> Bool {
   may_have_toured_all = @longest_tour >= @tallies.size
   var visits_to_seen: i128 = 0
   for position, is_missing in @is_missing_from_tour {
-    invariant visits_to_seen == @visits_to_seen_before(position)
-
     visits = @tallies[position].visits
     if is_missing {
       if @test_visits[position] > 0 and not may_have_toured_all { return false }

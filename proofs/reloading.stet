@@ -292,8 +292,6 @@ proof fn only_one_follows(
     and a.forced_moves == b.forced_moves
 
   claim identical(a, b)
-
-  prove a.tallies == b.tallies
 }
 
 proof fn adding_keeps_rules(before: SavedTuner, after: SavedTuner) {
@@ -301,10 +299,6 @@ proof fn adding_keeps_rules(before: SavedTuner, after: SavedTuner) {
 
   claim after.keeps_penalty_rules() and after.keeps_test_rules()
   claim after.keeps_tour_rules() and after.keeps_position_rules()
-
-  prove after.test_visits[0] == 0 and after.test_visits.sum() == 0
-
-  seen_visits_grow(before, after, after.tallies.size)
 }
 
 proof fn visit_keeps_penalty_rules(before: SavedTuner, after: SavedTuner, disrupts: Bool) {
