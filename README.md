@@ -236,7 +236,7 @@ These hold for calls that return, and for two types of bin: Int, and a record th
 **Saving and loading:**
 - Whatever `save` returns loads. A final run loads as the same value. A tuner loads as one that gives the same answers as the original, and still does after any proposals and added bins.
 - Loading fails for a save that's cut short, has bytes added or any one byte changed, or is of the other kind. No bytes make it panic.
-- Whatever loads keeps the rules above from then on. Its visits add up to its proposals, which are at least its forced moves, and it can be saved and loaded again. In a tuner, the step, the penalties, the test and the tours also fit those visits, by the rules in saved_tuner.stet.
+- Whatever loads keeps the rules above from then on. Its visits add up to its proposals, which are at least its forced moves, and it can be saved and loaded again. In a tuner, the step, the penalties, the test, the forced moves and the tours also fit those visits, by the rules in saved_tuner.stet.
 
 **Pooling:**
 - It succeeds exactly when every run has the first one's weights and no forced move, and the proposals total at most 2^56. If a run has one of those two faults, it names the first such run, and its weights if it has both.

@@ -220,6 +220,8 @@ test "a tuner that contradicts itself doesn't load" {
     SavedTuner { ..saved, position: 3 },
     SavedTuner { ..saved, proposals: 8 },
     SavedTuner { ..saved, proposals: 10, longest_tour: 4 },
+    SavedTuner { ..unused, forced_moves: 1 },
+    SavedTuner { ..saved, forced_moves: 2 },
     SavedTuner { ..saved, forced_moves: 10 },
     SavedTuner { ..saved, inverse_step: 0 },
     SavedTuner { ..saved, inverse_step: 3 },

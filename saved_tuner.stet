@@ -45,6 +45,7 @@ fn SavedTuner.to_tuner<Bin: Key + Copy + Owned>(self, bins: [Bin]) -> Tuner<Bin>
     and @has_sound_counts()
     and @has_sound_penalties()
     and @has_sound_test()
+    and @has_room_for_forced_moves()
     and @has_sound_tours()
     and @had_last_visit_in_current_bin()
   if not is_consistent { return none }
@@ -109,6 +110,19 @@ fn SavedTuner.has_sound_test(self) -> Bool {
   not histogram.passes_test(@options.evenness_percent, max(@options.min_visits, @inverse_step))
 }
 
+// This test's visits, and those of a pass that can settle tuning, came after every forced move.
+// Only the last forced move's own visit can be among them.
+fn SavedTuner.has_room_for_forced_moves(self) -> Bool {
+  each_in_pass = if @has_passed_since_disruption {
+    max(@options.min_visits, @inverse_step / 2)
+  } else {
+    0
+  }
+
+  undisturbed = @test_visits.sum(count => i128(count)) + i128(@tallies.size) * each_in_pass
+  @forced_moves + undisturbed <= @proposals + 1
+}
+
 // This tour's visits are among those of its bins, and each earlier tour went to the first bin.
 // Until one has been to every bin, the test can't have passed, and its visits are all in this tour.
 fn SavedTuner.has_sound_tours(self) -> Bool {
@@ -152,6 +166,7 @@ spec fn SavedTuner.is_sound(self) -> Bool {
     and @forced_moves <= @proposals
     and @keeps_penalty_rules()
     and @keeps_test_rules()
+    and @keeps_forced_move_rule()
     and @keeps_tour_rules()
     and @keeps_position_rules()
     and tours.is_possible(@longest_tour, @tour_length, @is_missing_from_tour)
@@ -176,6 +191,12 @@ spec fn SavedTuner.keeps_test_rules(self) -> Bool {
       earlier = @visits_at(at) - count
       earlier >= if was_in_last_pass { max(@options.min_visits, @inverse_step / 2) } else { 0 }
     }
+}
+
+spec fn SavedTuner.keeps_forced_move_rule(self) -> Bool {
+  in_pass = @tallies.size * max(@options.min_visits, @inverse_step / 2)
+  @proposals + 1 - @forced_moves
+    >= @test_visits.sum() + if @has_passed_since_disruption { in_pass } else { 0 }
 }
 
 spec fn SavedTuner.keeps_tour_rules(self) -> Bool {

@@ -44,6 +44,7 @@ internal fn proposing_stays_sound<Bin: Key + Copy + Owned>(
   prove if before.is_sound() { after.is_sound() } by {
     visit_keeps_penalty_rules(before, after, disrupts)
     visit_keeps_test_rules(before, after, disrupts)
+    visit_keeps_forced_move_rule(before, after, disrupts)
     visit_keeps_tour_rules(before, after, disrupts)
   }
 
@@ -231,11 +232,7 @@ spec fn SavedTuner.has_tallied_visit(self, before: SavedTuner) -> Bool {
 }
 
 spec fn SavedTuner.has_tested_visit(self, before: SavedTuner, disrupts: Bool) -> Bool {
-  judged = range_list(0, @tallies.size).map(position => {
-    earlier = if disrupts { 0 } else { before.test_visits.get(position) else 0 }
-    earlier + Int(position == @position)
-  })
-
+  judged = @judged_visits(before, disrupts)
   if before.would_pass(judged) {
     @inverse_step == 2 * before.inverse_step
       and @has_passed_since_disruption
@@ -245,6 +242,13 @@ spec fn SavedTuner.has_tested_visit(self, before: SavedTuner, disrupts: Bool) ->
       and @test_visits == judged
       and @has_passed_since_disruption == (before.has_passed_since_disruption and not disrupts)
   }
+}
+
+spec fn SavedTuner.judged_visits(self, before: SavedTuner, disrupts: Bool) -> [Int] {
+  range_list(0, @tallies.size).map(position => {
+    earlier = if disrupts { 0 } else { before.test_visits.get(position) else 0 }
+    earlier + Int(position == @position)
+  })
 }
 
 spec fn SavedTuner.has_toured_visit(self, before: SavedTuner) -> Bool {
@@ -297,7 +301,7 @@ proof fn only_one_follows(
 proof fn adding_keeps_rules(before: SavedTuner, after: SavedTuner) {
   require before.is_sound() and after.has_added(before)
 
-  claim after.keeps_penalty_rules() and after.keeps_test_rules()
+  claim after.keeps_penalty_rules() and after.keeps_test_rules() and after.keeps_forced_move_rule()
   claim after.keeps_tour_rules() and after.keeps_position_rules()
 }
 
@@ -323,6 +327,26 @@ proof fn visit_keeps_test_rules(before: SavedTuner, after: SavedTuner, disrupts:
   require after.inverse_step <= 1 + after.proposals - after.test_visits.sum()
 
   claim after.keeps_test_rules()
+}
+
+proof fn visit_keeps_forced_move_rule(before: SavedTuner, after: SavedTuner, disrupts: Bool) {
+  require before.keeps_forced_move_rule() and after.follows(before, disrupts)
+  require after.forced_moves <= if disrupts { after.proposals } else { before.forced_moves }
+
+  claim after.keeps_forced_move_rule()
+
+  judged = after.judged_visits(before, disrupts)
+  earlier = if disrupts {
+    range_list(0, after.tallies.size).map(_ => 0)
+  } else {
+    before.test_visits.map(count => Int(count))
+  }
+
+  prove judged == earlier.with_item_at(after.position, earlier[after.position] + 1)
+  prove judged.sum() == 1 + if disrupts { 0 } else { before.test_visits.sum() }
+  if before.would_pass(judged) {
+    prove judged.sum() >= judged.size * max(before.options.min_visits, before.inverse_step)
+  }
 }
 
 proof fn visit_keeps_tour_rules(before: SavedTuner, after: SavedTuner, disrupts: Bool) {
