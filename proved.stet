@@ -47,6 +47,9 @@ fn reload_tuner<Bin: Key + Copy + Owned + Bytes<Anywhere>>(tuner: Tuner<Bin>) ->
   save = tuner.save()
   (bins, saved) = packing.unpack<List<Bin>, flatwalk.SavedTuner>(:tuner, save)
   prove bins == tuner.bins() and identical(saved, tuner.to_saved())
+
+  // This step keeps the search short.
+  prove bins.all_distinct(bin => bin) and bins.size == saved.tallies.size
   Tuner<Bin>.load(save)
 }
 

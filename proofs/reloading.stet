@@ -358,7 +358,6 @@ proof fn visit_keeps_tour_rules(before: SavedTuner, after: SavedTuner, disrupts:
 
   if every at in 0..after.tallies.size { before.is_seen(at) or at == after.position } {
     only_one_missing(before.is_missing_from_tour, after.position)
-    prove after.longest_tour >= after.tallies.size
   } else {
     seen_visits_grow(before, after, after.tallies.size)
     prove after.tour_length <= after.visits_to_seen_before(after.tallies.size)
