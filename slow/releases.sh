@@ -1,0 +1,82 @@
+#!/bin/bash
+# Releases programs that use this package, each in a new project, by the steps in README.md. It takes
+# several minutes. The programs in releases/ end in .txt, since they only compile in such a project.
+set -euo pipefail
+
+package=$(cd "$(dirname "$0")/.." && pwd)
+given=$package/slow/releases
+work=$(mktemp -d)
+trap 'rm -rf "$work"' EXIT
+
+quietly() { "$@" > "$work/log" 2>&1 || { cat "$work/log"; exit 1; }; }
+
+# Enters a new project called $1, whose program is the standard input.
+new_project() {
+  echo "$1"
+  quietly stet new "$work/$1" tool empty
+  cd "$work/$1"
+  cat > src/main.stet
+  quietly stet add "$package" local/flatwalk
+}
+
+# Writes the release to out/main, and an ordinary build to tmp/main.
+release() {
+  quietly stet release
+  quietly stet build
+}
+
+# Both builds have to print the standard input.
+expect_output() {
+  cat > expected
+  out/main | diff expected -
+  tmp/main | diff expected -
+}
+
+readme_program() {
+  awk -v wanted="$1" '/^```/ { inside = /stet/ && ++seen == wanted; next } inside' "$package/README.md"
+}
+
+# Runs the job $1 as its runs $2 to 12, and numbers what it prints.
+run_job() { for run in $(seq "$2" 12); do "$1" | sed "s/^/$run: /"; done; }
+
+new_project coins < <(readme_program 1)
+release
+expect_output <<< "0.95 in a billion"
+
+new_project job < <(readme_program 2)
+quietly stet needs src/main.stet --fix
+quietly stet accept
+release
+run_job out/main 1 > printed
+sed -n '1p;$p' printed | diff - <(printf '%s in a billion\n' "4: 1.01 ± 0.04" "12: 0.95 ± 0.03")
+mv job.bin finished.bin
+run_job tmp/main 1 | diff printed -
+cmp finished.bin job.bin
+
+# An ordinary build wrote these files, with the first version of the package that could save.
+for runs in 2 6; do
+  cp "$given/job_after_$runs.bin" job.bin
+  run_job out/main $((runs + 1)) | tail -n 1 | diff - <(echo "12: 0.95 ± 0.03 in a billion")
+  cmp finished.bin job.bin
+done
+
+new_project tuning < "$given/tuning.txt"
+quietly stet accept
+release
+for _ in numbers texts variants records; do
+  echo "4 proposals, step 0.5, tour 3"
+  echo "2 visits, 0 in the test, penalty 2, share 0.5"
+  echo "2 visits, 0 in the test, penalty 2, share 0.5"
+  echo "the random number must be from 0 to 1: still 4 proposals"
+  echo "the save is shorter than it should be"
+done | expect_output
+
+new_project pooling < "$given/pooling.txt"
+release
+expect_output <<END
+16 proposals
+a: share 0.500000000000, error 0.500000000000
+b: share 0.500000000000, error 0.500000000000
+END
+
+echo "Every program was released, and gave the right answers."
