@@ -79,4 +79,42 @@ a: share 0.500000000000, error 0.500000000000
 b: share 0.500000000000, error 0.500000000000
 END
 
+# Releases a program that makes the calls $2 for each bin after that.
+release_calls() {
+  new_project "$1" <<END
+import bytes { Anywhere, Bytes }
+import local/flatwalk { FinalRun, Pool, Tuner, Weights }
+
+type Shape = leaf | tree(Int)
+type Nest = core | around(Nest)
+Shape is Bytes
+Nest is Bytes
+data Case is Bytes { name: Text, shape: Shape }
+
+fn show<T: Shown>(answer: T) { Console.print("{answer}") }
+fn level<Bin: Key + Copy + Owned>(bin: Bin) -> Weights<Bin> { Weights.new(Map.of_pairs([(bin, 0.0)])) }
+
+fn call<Bin: Key + Copy + Owned + Bytes<Anywhere>>(bin: Bin) {
+$(sed 's/^/  /' <<< "$2")
+}
+
+fn main() {
+$(printf '  call(%s)\n' "${@:3}")
+}
+END
+  quietly stet check --fix  # This drops the imports that these calls don't need.
+  quietly stet accept
+  release
+  tmp/main | expect_output
+}
+
+# Each line of calls.txt alone, with the kinds of bin in turn, and then all of them with every kind.
+bins=(1 'u8(1)' 'copy "a"' 'Shape.leaf' 'Nest.core' 'Case { name: "a", shape: :leaf }')
+mapfile -t calls < "$given/calls.txt"
+for at in "${!calls[@]}"; do
+  release_calls "call_$((at + 1))" "${calls[at]}" "${bins[at % ${#bins[@]}]}"
+done
+
+release_calls every_call "$(cat "$given/calls.txt")" "${bins[@]}"
+
 echo "Every program was released, and gave the right answers."
