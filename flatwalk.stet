@@ -15,6 +15,7 @@ import ./rules/acceptance
 import ./rules/envelope
 import ./rules/evenness { Histogram }
 import ./rules/frozen
+import ./rules/guards { unreachable }
 import ./rules/packing
 import ./rules/penalties { Penalty }
 import ./rules/shares
@@ -66,6 +67,11 @@ pub type Tuner<Bin: Key + Copy + Owned> {
   // The tallies just before the last forced move. It's empty if there has been none.
   tallies_before_forced_move: ProofOnly<Map<Bin, Tally>>,
 }
+  // A user's release can't use the claims below to prove an index (see rules/guards.stet). It
+  // proves these from the claims about sizes on Histogram, Tours and `packing.join`.
+  where position < tallies.size,
+    tallies.size <= histogram.counts.size,
+    tallies.size <= tours.is_missing.size
   claim @histogram.counts.size == @tallies.size and @position < @tallies.size
   claim @tours.waits.size == @tallies.size
   claim every position in 0..@tallies.size {
@@ -269,7 +275,7 @@ inline fn Tuner.disrupt_test(edit self) {
 inline fn Tuner.visit_current(edit self) {
   @proposals += 1
   edit tally = @tallies.value_at(@position)
-  tally.penalty += penalties.of_step(@inverse_step)
+  tally.penalty = Penalty.of(tally.penalty + penalties.of_step(@inverse_step)) else unreachable()
   tally.visits += 1
   @histogram.add_visit(@position)
   @tours.add_visit(@position)
@@ -280,7 +286,7 @@ inline fn Tuner.shrink_step_if_even(edit self) {
   min_visits = max(@options.min_visits, @inverse_step)
   if not @histogram.passes_test(@options.evenness_percent, min_visits) { return }
 
-  @inverse_step *= 2
+  @inverse_step = Size.of(2 * @inverse_step) else unreachable()
   @histogram.restart()
   @has_passed_since_disruption = true
 }

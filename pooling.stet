@@ -3,6 +3,7 @@
 must only panic explicitly
 
 import ./final_run { FinalRun }
+import ./rules/guards { unreachable }
 import ./rules/shares { Estimate }
 import ./rules/spread { Portion, Spread }
 
@@ -118,7 +119,12 @@ fn add_counts<Bin: Key + Copy + Owned>(edit totals: Map<Bin, Size>, counts: Map<
       and totals.has(bin) == ((old totals).has(bin) or counts.has(bin))
   }
 
-  for bin, count in counts { totals.get_or_insert(bin, 0) += count }
+  for bin, count in counts {
+    invariant every later, added in _rest { (totals.get(later) else 0) + added <= Size.largest() }
+
+    edit total = totals.get_or_insert(bin, 0)
+    total = Size.of(total + count) else unreachable()
+  }
 }
 
 // `estimates` and `totals` are those of all the runs together.
@@ -145,9 +151,11 @@ fn with_errors<Bin: Key + Copy + Owned>(
     // sample weights themselves won't do, since they can all be too small for a float.
     var weighted_fraction = 0.0
     for bin, count in final_run.counts_of(run) {
-      fraction = F64(count) / F64(totals[bin])
+      total = totals.get(bin) else unreachable()
+      estimate = estimates.get(bin) else unreachable()
+      fraction = F64(count) / F64(total)
       portions.get_or_insert(bin, []).push(Portion { run: weighted_fractions.size, fraction })
-      weighted_fraction += fraction * estimates[bin].share
+      weighted_fraction += fraction * estimate.share
     }
 
     weighted_fractions.push(weighted_fraction)

@@ -1,7 +1,7 @@
 #!/bin/bash
 # A user's release proves each guard in a generic function again, for their type of bin, and rejects
 # one that needs more than the short parts of claims. `stet prove` here accepts those, so this looks
-# for them.
+# for them. rules/guards.stet says what to write instead.
 set -euo pipefail
 
 report=$(stet check -v flatwalk.stet 2>&1) || { echo "$report"; exit 1; }
