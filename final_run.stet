@@ -114,6 +114,8 @@ pub fn estimates_from<Bin: Key + Copy + Owned>(
   bins = counts.keys()
   least = bins.map(bin => weights.log_weight(bin)).min() else return Map()
   logs = counts.map((bin, count) => (bin, F64(count).ln() - (weights.log_weight(bin) - least)))
+
+  // So no bin is listed twice, which a user's release has to prove for their own type of bin.
   prove logs.map(pair => pair.0) == bins
   shares.from_logs(logs)
 }
