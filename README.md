@@ -148,6 +148,17 @@ It's none if k is 1. Otherwise it's finite, even if the share is too small for a
 
 Pooling's time grows with the total of the runs' bins. Ten runs of a million bins each took about 2 s.
 
+## Releasing your program
+Run `stet release` in your project, and ship out/main, with licenses.txt if it writes one. The package needs no grants or options. A program that saves has up to two steps before that, and the job above needs both:
+1. If it uses files, run `stet needs src/main.stet --fix`, which allows them in your package.stet.
+2. If a type of yours `is Bytes`, such as a bin or `Job`, run `stet accept`, and commit saved/. Do that again whenever you change the type.
+
+A release gives the same answers as an ordinary build, and each loads the other's saves.
+
+It also proves some of the package's claims again for your types of bin, so the first one takes up to about a minute for each type. Commit any proofs/found/ that it writes, to make that quicker on other machines.
+
+`must only panic explicitly` works in your program. `must not panic` asks more than the package promises, since its counters are checked at run time.
+
 ## Getting right answers
 - **Report every proposal,** even one that stays in its bin, each with a fresh random number.
 - **Pass a `log_ratio` unless states are equally likely and each move is proposed as often as its reverse.** It's ln(p(new) q(new → old) / (p(old) q(old → new))), where p is a state's natural probability and q is the chance of proposing a move. If you draw each state afresh from your generator, that's 0, so leave it out. Minus infinity refuses a move, and doesn't discover its bin. Plus infinity forces one, as for a restart, which [holds up tuning and biases a final run](#forced-moves).
@@ -254,5 +265,6 @@ The prover can't follow `exp` and `ln`. It shows that the code works out the for
 - That reordering the runs changes the shares and errors only by rounding.
 - Which reason a load fails with, that `save` fails only for a bin that's too deep, and that a save doesn't grow with the proposals.
 - Other types of bin.
+- That a program which uses the package can be released, and then gives an ordinary build's answers. slow/releases.sh tries that in new projects, with each call and each kind of bin. It takes about five minutes, so run it by hand after a change. test/generic_guards.sh quickly finds any guard that such a release would reject.
 
 The tests use a plain model of the tuner, its weights, the final run, both estimates and pooling, and problems whose exact answers are known. The longest walks are in test/, which `stet test --scripts` runs. Overflow of the counters is checked at run time.
