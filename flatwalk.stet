@@ -67,11 +67,6 @@ pub type Tuner<Bin: Key + Copy + Owned> {
   // The tallies just before the last forced move. It's empty if there has been none.
   tallies_before_forced_move: ProofOnly<Map<Bin, Tally>>,
 }
-  // A user's release can't use the claims below to prove an index (see rules/guards.stet). It
-  // proves these from the claims about sizes on Histogram, Tours and `packing.join`.
-  where position < tallies.size,
-    tallies.size <= histogram.counts.size,
-    tallies.size <= tours.is_missing.size
   claim @histogram.counts.size == @tallies.size and @position < @tallies.size
   claim @tours.waits.size == @tallies.size
   claim every position in 0..@tallies.size {
@@ -205,6 +200,7 @@ pub fn Tuner.propose(edit self, to: Bin, random: F64, log_ratio: F64 = 0.0) -> B
 
   // An impossible move discovers nothing, since a bin with no way in would fail the test forever.
   target = if acceptance.is_possible(log_ratio) { @find_or_discover(to) } else { @position }
+  if @position >= @tallies.size { unreachable() }
   log_bias =
     penalties.difference(@tallies.value_at(@position).penalty, @tallies.value_at(target).penalty)
   is_accepted = acceptance.accepts(log_bias, log_ratio, random)
@@ -253,6 +249,7 @@ inline fn Tuner.find_or_discover(edit self, bin: Bin) -> Size {
 
   // A new bin starts level with the one that it was found from. At 0, it would hold the walk until
   // its penalty had caught up.
+  if @position >= @tallies.size { unreachable() }
   penalty = @tallies.value_at(@position).penalty
   @tallies[bin] = Tally { penalty, visits: 0 }
   @tours.add_bin()
@@ -277,6 +274,7 @@ inline fn Tuner.visit_current(edit self) {
   edit tally = @tallies.value_at(@position)
   tally.penalty = Penalty.of(tally.penalty + penalties.of_step(@inverse_step)) else unreachable()
   tally.visits += 1
+  if @position >= @histogram.counts.size or @position >= @tours.is_missing.size { unreachable() }
   @histogram.add_visit(@position)
   @tours.add_visit(@position)
 }
@@ -401,7 +399,10 @@ fn Tuner.largest_penalty(self) -> Penalty {
 }
 
 // The bin that the walk is in.
-pub fn Tuner.current(self) -> Bin { @tallies.key_at(@position) }
+pub fn Tuner.current(self) -> Bin {
+  if @position >= @tallies.size { unreachable() }
+  @tallies.key_at(@position)
+}
 
 // The known bins, in the order of their discovery.
 pub fn Tuner.bins(self) -> List<Bin> { @tallies.keys() }
@@ -413,7 +414,7 @@ pub fn Tuner.visits(self, bin: Bin) -> Size { @tallies.get(bin)?.visits else 0 }
 // bins hold it up.
 pub fn Tuner.test_visits(self, bin: Bin) -> Size {
   position = @tallies.position(bin) else return 0
-  @histogram.counts[position]
+  @histogram.counts.get(position) else unreachable()
 }
 
 // A bin's penalty, rounded to a float, or none if it isn't known. Only the differences between

@@ -29,7 +29,6 @@ pub type Histogram {
 // It starts with one bin, since a walk is always somewhere.
 pub fn Histogram.new() -> Histogram {
   claim result.counts == [0]
-  claim result.counts.size == 1
 
   Histogram { counts: [0], total: 0, visited: [], laggard: 0 }
 }
@@ -39,7 +38,6 @@ pub fn Histogram.resume(take counts: List<Size>) -> Histogram {
   proved require counts.size > 0 and counts.sum() <= Size.largest()
 
   claim result.counts == old counts
-  claim result.counts.size == old counts.size
 
   visited = List.filled_by(counts.size, bin => Size(bin)).filter(bin => counts[bin] > 0)
   Histogram { total: counts.sum(), counts, visited, laggard: 0 }
@@ -47,7 +45,6 @@ pub fn Histogram.resume(take counts: List<Size>) -> Histogram {
 
 pub fn Histogram.add_bin(edit self) {
   claim @counts == old @counts + [0]
-  claim @counts.size == old @counts.size + 1
 
   @counts.push(0)
 }

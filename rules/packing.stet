@@ -38,7 +38,6 @@ pub fn join<Bin: Key + Copy + Owned, Value: Plain>(
   values: [Value],
 ) -> Map<Bin, Value>? {
   claim (result is not none) == (bins.size == values.size and bins.all_distinct(bin => bin))
-  claim if result is some(joined) { joined.size == values.size }
   claim if result is some(joined) { joined.keys() == bins and identical(joined.values(), values) }
 
   if bins.size != values.size { return none }

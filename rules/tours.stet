@@ -28,7 +28,6 @@ pub type Tours {
 // It starts with one bin, since a walk is always somewhere.
 pub fn Tours.new() -> Tours {
   claim result.waits == [0] and result.longest == 0 and result.under_way == []
-  claim result.is_missing.size == 1
 
   Tours {
     longest: 0,
@@ -43,7 +42,6 @@ pub fn Tours.new() -> Tours {
 // Goes on from a saved tour, or returns none if its numbers contradict each other.
 pub fn Tours.resume(longest: Size, length: Size, is_missing: List<Bool>) -> Tours? {
   claim (result is not none) == is_possible(longest, length, is_missing)
-  claim if result is some(tours) { tours.is_missing.size == is_missing.size }
   claim if result is some(tours) {
     tours.longest == longest
       and tours.length == length
@@ -71,7 +69,6 @@ pub fn Tours.resume(longest: Size, length: Size, is_missing: List<Bool>) -> Tour
 // The tour that's under way has to visit the new bin too.
 pub fn Tours.add_bin(edit self) {
   claim @waits == old @waits + [0] and @longest == old @longest and @under_way == old @under_way
-  claim @is_missing.size == old @is_missing.size + 1
 
   @is_missing.push(true)
   @missing_count += 1
