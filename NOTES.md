@@ -1,7 +1,8 @@
 # Notes
 
 ## Open questions
-None.
+- **Should I be able to drop the bin that the walk is in?** The ticket doesn't say. For now that returns false and changes nothing, since a refused move would have no known bin to count for (rule 1). I can drop it once the walk has left.
+- **Should I be able to drop a bin that has had visits?** The ticket's cases only drop bins with none. For now I can, as when the walk can't get back to where it started. Its visits go with it and `proposals` stays, so the known bins' visits then add up to less than that.
 
 ## Rules that must always hold
 1. Every proposal adds exactly one visit, and a refused move counts for the bin that I stayed in.
@@ -12,7 +13,7 @@ None.
 6. A proposal with a bad number is reported, and changes nothing.
 7. The estimates say how common each bin naturally is, and not how often the biased walk went there.
 8. Tuning isn't settled while its step is still too coarse for how seldom my walk reaches some known bin. README.md gives the rule.
-9. It's never settled above the final step that I asked for, or before the evenness test has passed since the last discovery.
+9. It's never settled above the final step that I asked for, or before the evenness test has passed since the last discovery or drop.
 10. It's never settled unless that test has passed since my last forced move, and no visit from before that move counts toward the pass.
 11. A forced move adds exactly one visit and one step of penalty, and loses nothing that was learned.
 12. The count of forced moves is exact, in tuning and in a final run.
@@ -22,6 +23,8 @@ None.
 16. Pooling counts each visit of each listed run exactly once, and never mixes different weights or takes a run with a forced move.
 17. The package never stops a correct program of mine from being released, whichever calls it uses, with whole numbers, texts, variants or records for bins.
 18. A release gives the same answers as an ordinary build, and reports bad numbers and damaged saves without crashing.
+19. After a drop, tuning never waits for that bin, unless I make it known again.
+20. A drop never changes the step, or another bin's visits or penalty.
 
 ## Other rules
-- In a final run, I may enter a bin that tuning never saw, and it has the commonest bin's weight.
+- In a final run, I may enter a bin that tuning never saw or that I dropped, and it has the commonest bin's weight.
