@@ -49,6 +49,18 @@ pub fn Histogram.add_bin(edit self) {
   @counts.push(0)
 }
 
+// Restarts with one bin fewer. Every count is then 0, so it doesn't matter which bin went.
+pub fn Histogram.drop_bin(edit self) {
+  require @counts.size > 1
+
+  claim @counts.size == old @counts.size - 1
+  claim every count in @counts { count == 0 }
+
+  @restart()
+  @counts.truncate(@counts.size - 1)
+  @laggard = 0
+}
+
 pub fn Histogram.add_visit(edit self, bin: Size) {
   require bin < @counts.size
 

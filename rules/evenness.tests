@@ -27,7 +27,7 @@ test "each bin needs the minimum, however even they are" {
 }
 
 type Few = Int where 0 <= it <= 3
-type Action = visit(u8) | add_bin | restart
+type Action = visit(u8) | add_bin | drop_bin | restart
 
 test "it agrees with a recount" (actions: List<Action>, percent: Percent, min_visits: Few) {
   var histogram = Histogram.new(), counts: List<Size> = [0]
@@ -41,6 +41,10 @@ test "it agrees with a recount" (actions: List<Action>, percent: Percent, min_vi
       :add_bin => {
         histogram.add_bin()
         counts.push(0)
+      }
+      :drop_bin => if counts.size > 1 {
+        histogram.drop_bin()
+        counts = List.filled(counts.size - 1, 0)
       }
       :restart => {
         histogram.restart()

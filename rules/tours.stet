@@ -11,7 +11,7 @@ pub type Tours {
   missing_count: Size,
   // The bin of each visit in the tour that's under way.
   pub readonly under_way: ProofOnly<List<Size>>,
-  // For each bin, the visits to others since it was last visited, or else since it was added.
+  // For each bin, the visits to others since it was last visited or added, or since the last drop.
   pub readonly waits: ProofOnly<List<Int>>,
 }
   claim @missing_count == @is_missing.count(is_missing => is_missing) and @missing_count > 0
@@ -73,6 +73,25 @@ pub fn Tours.add_bin(edit self) {
   @is_missing.push(true)
   @missing_count += 1
   @waits = proof_only(@waits + [0])
+}
+
+// Starts again with one bin fewer. The tours so far are forgotten, since any of them may have been
+// waiting for that bin.
+pub fn Tours.drop_bin(edit self) {
+  require @is_missing.size > 1
+
+  claim @is_missing.size == old @is_missing.size - 1
+  claim @longest == 0 and @under_way == [] and every wait in @waits { wait == 0 }
+
+  bin_count = @is_missing.size - 1
+  self = Tours {
+    longest: 0,
+    length: 0,
+    is_missing: List.filled(bin_count, true),
+    missing_count: bin_count,
+    under_way: proof_only([]),
+    waits: proof_only(range_list(0, bin_count).map(_ => 0)),
+  }
 }
 
 // This takes constant time, amortized, since a tour has at least one visit for each bin.

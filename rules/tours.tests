@@ -25,3 +25,13 @@ test "a new bin joins the tour that's under way" {
   for bin in [1, 2, 0, 1] { tours.add_visit(bin) }
   expect tours.longest == 3
 }
+
+test "a drop forgets the longest tour and the one that's under way" {
+  var tours = Tours.new()
+  for _ in 0..2 { tours.add_bin() }
+  for bin in [0, 0, 0, 1, 2, 0] { tours.add_visit(bin) }
+  tours.drop_bin()
+  expect tours.longest == 0
+  for bin in [1, 1, 0, 0, 1] { tours.add_visit(bin) }
+  expect tours.longest == 3 and tours.length == 0
+}
