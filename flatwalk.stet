@@ -63,7 +63,10 @@ pub type Tuner<Bin: Key + Copy + Owned> {
   tours: Tours,          // So does this.
   position: Size,        // The position of the bin that the walk is in.
   inverse_step: Size,
-  has_passed_since_disruption: Bool,  // A disruption is a discovery or a forced move.
+  has_passed_since_disruption: Bool,  // A disruption is a discovery, a forced move or a drop.
+  // Loading needs these two to check a save's other numbers. Both are 0 until there's a drop.
+  dropped_visits: Size,               // The visits that went with the dropped bins.
+  proposals_at_last_drop: Size,
   // The tallies just before the last forced move. It's empty if there has been none.
   tallies_before_forced_move: ProofOnly<Map<Bin, Tally>>,
 }
@@ -72,7 +75,7 @@ pub type Tuner<Bin: Key + Copy + Owned> {
   claim every position in 0..@tallies.size {
     @tours.under_way.has(position) or @has_gone_unvisited(position, @tours.under_way.size)
   }
-  claim @proposals == @tallies.values().sum(tally => tally.visits)
+  claim @proposals == @dropped_visits + @tallies.values().sum(tally => tally.visits)
   // However long the walk idles, the step is never less than 1 / (proposals + 1).
   claim 1 <= @inverse_step <= 1 + @proposals - @histogram.counts.sum()
   // These keep each step exact, and each penalty from overflowing.
@@ -90,6 +93,7 @@ pub fn Tuner.new(start: Bin, options: Options = Options {}) -> Tuner<Bin> {
   claim result.bins() == [start] and result.visits(start) == 0 and result.test_visits(start) == 0
   claim result.longest_tour() == 0 and result.tours.under_way == [] and result.tours.waits == [0]
   claim result.forced_moves == 0 and result.tallies_before_forced_move.is_empty()
+  claim result.dropped_visits == 0 and result.proposals_at_last_drop == 0
 
   var tallies = Map<Bin, Tally>()
   tallies[start] = Tally { penalty: 0, visits: 0 }
@@ -103,6 +107,8 @@ pub fn Tuner.new(start: Bin, options: Options = Options {}) -> Tuner<Bin> {
     position: 0,
     inverse_step: 1,
     has_passed_since_disruption: false,
+    dropped_visits: 0,
+    proposals_at_last_drop: 0,
     tallies_before_forced_move: proof_only(Map()),
   }
 }
@@ -213,7 +219,7 @@ pub fn Tuner.propose(edit self, to: Bin, random: F64, log_ratio: F64 = 0.0) -> B
 }
 
 // Makes a bin known before the walk finds it, so that tuning can't settle without it. If the walk
-// can't reach it, the step never shrinks again. Adding a known bin does nothing.
+// can't reach it, the step doesn't shrink until it's dropped. Adding a known bin does nothing.
 pub fn Tuner.add_bin(edit self, bin: Bin) {
   spec before = old self
 
@@ -238,6 +244,63 @@ pub fn Tuner.add_bin(edit self, bin: Bin) {
   }
 
   _ = @find_or_discover(bin)
+}
+
+// Forgets a bin and its visits, so that tuning no longer waits for it. The evenness test restarts,
+// and the tours start again from 0. Proposing or adding the bin later discovers it afresh.
+//
+// It returns false and changes nothing if the bin isn't known, or if the walk is in it, since a
+// refused move has to count for that bin. It takes time in proportion to the known bins.
+pub fn Tuner.drop_bin(edit self, bin: Bin) -> Bool {
+  spec before = old self
+
+  claim result == (before.bins().has(bin) and bin != before.current())
+  claim if not result { identical(self, before) }
+  claim identical(@options, before.options) and @proposals == before.proposals
+  claim @forced_moves == before.forced_moves
+  claim @inverse_step == before.inverse_step and @current() == before.current()
+  claim every other: Bin {
+    other == bin
+      or (@visits(other) == before.visits(other)
+        and @visits_since_forced_move(other) == before.visits_since_forced_move(other)
+        and identical(@penalty_or_guess(other), before.penalty_or_guess(other)))
+  }
+
+  claim if result {
+    @bins() == before.bins().filter(other => other != bin)
+      and @visits(bin) == 0
+      and @penalty(bin) is none
+  }
+
+  // The test and the tours have a place for each bin that's left, and for no other.
+  claim if result {
+    @histogram.counts.size == before.bins().size - 1 and @tours.waits.size == before.bins().size - 1
+  }
+
+  claim if result {
+    not @is_settled()
+      and not @has_passed_since_disruption
+      and @longest_tour() == 0
+      and @tours.under_way == []
+      and every other: Bin { @test_visits(other) == 0 }
+  }
+
+  position = @tallies.position(bin) else return false
+  if position == @position { return false }
+
+  visits = @tallies.value_at(position).visits
+  @dropped_visits = Size.of(@dropped_visits + visits) else unreachable()
+  @proposals_at_last_drop = @proposals
+  @tallies.retain((other, _) => other != bin)
+  @tallies_before_forced_move =
+    proof_only(@tallies_before_forced_move.filter((other, _) => other != bin))
+  if position < @position { @position -= 1 }
+
+  if @histogram.counts.size <= 1 or @tours.is_missing.size <= 1 { unreachable() }
+  @histogram.drop_bin()
+  @tours.drop_bin()
+  @has_passed_since_disruption = false
+  true
 }
 
 // These helpers are inline so that the prover follows `propose` through all of them.
@@ -296,10 +359,10 @@ pub fn Tuner.step(self) -> F64 {
   1.0 / F64(@inverse_step)
 }
 
-// Whether the evenness test has passed since the last discovery or forced move, and the step is
-// down to both `final_step` and known bins / (25 * `longest_tour`). Tuning may go on after that,
-// and a discovery, a forced move or a longer tour can unsettle it. A walk never settles if it can't
-// return to some bin, or restarts more often than the test can pass, so give the loop a budget too.
+// Whether the evenness test has passed since the last discovery, forced move or drop, and the step
+// is down to both `final_step` and known bins / (25 * `longest_tour`). Tuning may go on after that,
+// and any of those three or a longer tour can unsettle it. A walk never settles if it can't return
+// to some known bin, or restarts more often than the test can pass, so give the loop a budget too.
 pub fn Tuner.is_settled(self) -> Bool {
   claim result
     == (@has_passed_since_disruption and @step() <= @options.final_step and @is_step_fine_enough())
@@ -317,8 +380,8 @@ pub fn Tuner.is_settled(self) -> Bool {
     and tours_per_unit_penalty * @tours.longest <= i128(@tallies.size) * @inverse_step
 }
 
-// The most proposals that any tour has taken, including the one that's under way. A tour lasts
-// until every known bin has had a visit, and then the next one begins.
+// The most proposals that any tour since the last drop has taken, including the one that's under
+// way. A tour lasts until every known bin has had a visit, and then the next one begins.
 pub fn Tuner.longest_tour(self) -> Size { @tours.longest }
 
 // How common each visited bin naturally is. Until tuning is settled, these can be wrong by any
@@ -407,7 +470,7 @@ pub fn Tuner.current(self) -> Bin {
 // The known bins, in the order of their discovery.
 pub fn Tuner.bins(self) -> List<Bin> { @tallies.keys() }
 
-// A bin's visits since tuning began.
+// A bin's visits since it was discovered, or 0 if it isn't known.
 pub fn Tuner.visits(self, bin: Bin) -> Size { @tallies.get(bin)?.visits else 0 }
 
 // A bin's visits since the evenness test last restarted. If tuning doesn't settle, these show which

@@ -188,6 +188,8 @@ test "every tuner that's a few calls old loads as it was saved" {
         var added = copy tuner
         added.add_bin(bin)
         next[added.save()] = added
+        var dropped = copy tuner
+        if dropped.drop_bin(bin) { next[dropped.save()] = dropped }
         for log_ratio in [-F64.max_value(), F64.max_value(), F64.infinity()] {
           var moved = copy tuner
           _ = moved.propose(bin, 0.5, log_ratio)
@@ -242,6 +244,33 @@ test "a tuner that contradicts itself doesn't load" {
     SavedTuner { ..saved, is_missing_from_tour: [false, false] },
     SavedTuner { ..saved, is_missing_from_tour: [false, false, false] },
     SavedTuner { ..saved, is_missing_from_tour: [false, true, true] },
+  )
+  expect load_forged(forged) fails :inconsistent
+}
+
+test "a tuner doesn't load if its drops contradict its other numbers" {
+  var tuner = Tuner.new(9, eager)
+  tuner.steer([9, 9, 9, 0])
+  expect tuner.drop_bin(9)
+  just_dropped = tuner.to_saved()
+  tuner.steer([0, 0, 0])
+  saved = tuner.to_saved()
+  expect saved.dropped_visits == 3 and saved.proposals_at_last_drop == 4
+  expect saved.test_visits == [1] and saved.inverse_step == 4
+  for honest in [just_dropped, saved] { expect load_forged(honest).to_saved() == honest }
+
+  forged = each(
+    SavedTuner { ..saved, dropped_visits: 2 },
+    SavedTuner { ..saved, dropped_visits: 4 },
+    SavedTuner { ..saved, proposals_at_last_drop: 0 },
+    SavedTuner { ..saved, proposals_at_last_drop: 5 },
+    SavedTuner { ..saved, proposals_at_last_drop: 8 },
+    SavedTuner { ..saved, proposals: 9, dropped_visits: 5 },
+    SavedTuner { ..just_dropped, longest_tour: 1 },
+    SavedTuner { ..just_dropped, proposals_at_last_drop: 3 },
+    SavedTuner { ..just_dropped, test_visits: [1] },
+    SavedTuner { ..just_dropped, has_passed_since_disruption: true },
+    SavedTuner { ..just_dropped, options: Options { min_visits: 5 } },
   )
   expect load_forged(forged) fails :inconsistent
 }

@@ -15,6 +15,9 @@ internal data SavedTuner {
   position: Size,
   inverse_step: Size,
   has_passed_since_disruption: Bool,
+  // Saves from before bins could be dropped don't have these.
+  dropped_visits: Size = 0,
+  proposals_at_last_drop: Size = 0,
 }
 
 pub SavedTuner is Bytes { is_saved = true }
@@ -32,6 +35,8 @@ internal fn Tuner.to_saved(self) -> SavedTuner {
     position: @position,
     inverse_step: @inverse_step,
     has_passed_since_disruption: @has_passed_since_disruption,
+    dropped_visits: @dropped_visits,
+    proposals_at_last_drop: @proposals_at_last_drop,
   }
 }
 
@@ -45,7 +50,7 @@ fn SavedTuner.to_tuner<Bin: Key + Copy + Owned>(self, bins: [Bin]) -> Tuner<Bin>
     and @has_sound_counts()
     and @has_sound_penalties()
     and @has_sound_test()
-    and @has_room_for_forced_moves()
+    and @has_room_for_disruptions()
     and @has_sound_tours()
     and @had_last_visit_in_current_bin()
   if not is_consistent { return none }
@@ -60,6 +65,8 @@ fn SavedTuner.to_tuner<Bin: Key + Copy + Owned>(self, bins: [Bin]) -> Tuner<Bin>
     position: @position,
     inverse_step: @inverse_step,
     has_passed_since_disruption: @has_passed_since_disruption,
+    dropped_visits: @dropped_visits,
+    proposals_at_last_drop: @proposals_at_last_drop,
     tallies_before_forced_move: proof_only(Map()),
   }
 }
@@ -71,10 +78,13 @@ fn SavedTuner.has_matching_sizes(self) -> Bool {
 }
 
 fn SavedTuner.has_sound_counts(self) -> Bool {
-  @proposals == @tallies.sum(tally => i128(tally.visits)) and @forced_moves <= @proposals
+  @proposals == @dropped_visits + @tallies.sum(tally => i128(tally.visits))
+    and @forced_moves <= @proposals
+    and @dropped_visits <= @proposals_at_last_drop
 }
 
-// Each visit added a whole number of today's steps, and at most 1. The first bin started from 0.
+// Each visit added a whole number of today's steps, and at most 1. The first bin started from 0,
+// unless a drop made it the first.
 fn SavedTuner.has_sound_penalties(self) -> Bool {
   proved require @has_matching_sizes()
 
@@ -84,7 +94,8 @@ fn SavedTuner.has_sound_penalties(self) -> Bool {
 
   step = i128(penalties.of_step(@inverse_step))
   first = @tallies[0]
-  first.penalty <= i128(first.visits) * penalties.one and @tallies.all(tally => {
+  most_steps = i128(first.visits) + @proposals_at_last_drop
+  first.penalty <= most_steps * penalties.one and @tallies.all(tally => {
     tally.penalty % step == 0
       and tally.visits * step <= tally.penalty <= i128(@proposals) * penalties.one
   })
@@ -100,19 +111,22 @@ fn SavedTuner.has_sound_test(self) -> Bool {
   if @inverse_step > 1 + @proposals - total { return false }
   if @has_passed_since_disruption and @inverse_step == 1 { return false }
 
+  each_in_pass = if @inverse_step > 1 { max(@options.min_visits, @inverse_step / 2) } else { 0 }
   for position, count in @test_visits {
-    was_in_last_pass = @has_passed_since_disruption or (position == 0 and @inverse_step > 1)
-    earlier = if was_in_last_pass { max(@options.min_visits, @inverse_step / 2) } else { 0 }
-    if @tallies[position].visits < earlier + count { return false }
+    earlier = @tallies[position].visits - count
+    if earlier < if @has_passed_since_disruption { each_in_pass } else { 0 } { return false }
   }
+
+  // The last pass had the first bin in it, or else one that has been dropped.
+  if @tallies[0].visits - @test_visits[0] + @dropped_visits < each_in_pass { return false }
 
   var histogram = Histogram.resume(@test_visits)
   not histogram.passes_test(@options.evenness_percent, max(@options.min_visits, @inverse_step))
 }
 
-// This test's visits, and those of a pass that can settle tuning, came after every forced move.
-// Only the last forced move's own visit can be among them.
-fn SavedTuner.has_room_for_forced_moves(self) -> Bool {
+// This test's visits, and those of a pass that can settle tuning, came after every forced move and
+// every drop. Only the last forced move's own visit can be among them.
+fn SavedTuner.has_room_for_disruptions(self) -> Bool {
   each_in_pass = if @has_passed_since_disruption {
     max(@options.min_visits, @inverse_step / 2)
   } else {
@@ -120,11 +134,12 @@ fn SavedTuner.has_room_for_forced_moves(self) -> Bool {
   }
 
   undisturbed = @test_visits.sum(count => i128(count)) + i128(@tallies.size) * each_in_pass
-  @forced_moves + undisturbed <= @proposals + 1
+  max(@forced_moves - 1, @proposals_at_last_drop) + undisturbed <= @proposals
 }
 
 // This tour's visits are among those of its bins, and each earlier tour went to the first bin.
 // Until one has been to every bin, the test can't have passed, and its visits are all in this tour.
+// Only the tours since the last drop count.
 fn SavedTuner.has_sound_tours(self) -> Bool {
   proved require @has_matching_sizes()
 
@@ -143,8 +158,9 @@ fn SavedTuner.has_sound_tours(self) -> Bool {
   }
 
   most_earlier_tours = @tallies[0].visits - Int(not @is_missing_from_tour[0])
+  toured = @proposals - @proposals_at_last_drop
   @tour_length <= visits_to_seen
-    and @longest_tour <= @proposals <= i128(most_earlier_tours) * @longest_tour + @tour_length
+    and @longest_tour <= toured <= i128(most_earlier_tours) * @longest_tour + @tour_length
     and (may_have_toured_all or not @has_passed_since_disruption)
 }
 
@@ -162,11 +178,12 @@ fn SavedTuner.had_last_visit_in_current_bin(self) -> Bool {
 
 spec fn SavedTuner.is_sound(self) -> Bool {
   @has_matching_sizes()
-    and @proposals == @tallies.sum(tally => tally.visits)
+    and @proposals == @dropped_visits + @tallies.sum(tally => tally.visits)
     and @forced_moves <= @proposals
+    and @dropped_visits <= @proposals_at_last_drop
     and @keeps_penalty_rules()
     and @keeps_test_rules()
-    and @keeps_forced_move_rule()
+    and @keeps_disruption_rule()
     and @keeps_tour_rules()
     and @keeps_position_rules()
     and tours.is_possible(@longest_tour, @tour_length, @is_missing_from_tour)
@@ -175,7 +192,7 @@ spec fn SavedTuner.is_sound(self) -> Bool {
 spec fn SavedTuner.keeps_penalty_rules(self) -> Bool {
   @has_matching_sizes()
     and @inverse_step.is_power_of_two()
-    and @penalty_at(0) <= @visits_at(0) * penalties.one
+    and @penalty_at(0) <= (@visits_at(0) + @proposals_at_last_drop) * penalties.one
     and every at in 0..@tallies.size {
       penalties.is_from_visits(@penalty_at(at), @visits_at(at), @inverse_step)
         and @penalty_at(at) <= @proposals * penalties.one
@@ -183,26 +200,28 @@ spec fn SavedTuner.keeps_penalty_rules(self) -> Bool {
 }
 
 spec fn SavedTuner.keeps_test_rules(self) -> Bool {
+  each_in_pass = max(@options.min_visits, @inverse_step / 2)
   @inverse_step <= 1 + @proposals - @test_visits.sum()
     and (@inverse_step != 1 or not @has_passed_since_disruption)
     and not @would_pass(@test_visits)
     and every at, count in @test_visits {
-      was_in_last_pass = @has_passed_since_disruption or (at == 0 and @inverse_step > 1)
       earlier = @visits_at(at) - count
-      earlier >= if was_in_last_pass { max(@options.min_visits, @inverse_step / 2) } else { 0 }
+      earlier >= (if @has_passed_since_disruption { each_in_pass } else { 0 })
+        and (at > 0 or @inverse_step <= 1 or earlier + @dropped_visits >= each_in_pass)
     }
 }
 
-spec fn SavedTuner.keeps_forced_move_rule(self) -> Bool {
+spec fn SavedTuner.keeps_disruption_rule(self) -> Bool {
   in_pass = @tallies.size * max(@options.min_visits, @inverse_step / 2)
-  @proposals + 1 - @forced_moves
+  @proposals - max(@forced_moves - 1, @proposals_at_last_drop)
     >= @test_visits.sum() + if @has_passed_since_disruption { in_pass } else { 0 }
 }
 
 spec fn SavedTuner.keeps_tour_rules(self) -> Bool {
   most_earlier_tours = @visits_at(0) - Int(@is_seen(0))
+  toured = @proposals - @proposals_at_last_drop
   @tour_length <= @visits_to_seen_before(@tallies.size)
-    and @longest_tour <= @proposals <= most_earlier_tours * @longest_tour + @tour_length
+    and @longest_tour <= toured <= most_earlier_tours * @longest_tour + @tour_length
     and (@longest_tour >= @tallies.size or not @has_passed_since_disruption)
     and every at, count in @test_visits {
       if @is_seen(at) { @visits_at(at) > 0 } else { count == 0 or @longest_tour >= @tallies.size }

@@ -44,7 +44,7 @@ internal fn proposing_stays_sound<Bin: Key + Copy + Owned>(
   prove if before.is_sound() { after.is_sound() } by {
     visit_keeps_penalty_rules(before, after, disrupts)
     visit_keeps_test_rules(before, after, disrupts)
-    visit_keeps_forced_move_rule(before, after, disrupts)
+    visit_keeps_disruption_rule(before, after, disrupts)
     visit_keeps_tour_rules(before, after, disrupts)
   }
 
@@ -301,7 +301,7 @@ proof fn only_one_follows(
 proof fn adding_keeps_rules(before: SavedTuner, after: SavedTuner) {
   require before.is_sound() and after.has_added(before)
 
-  claim after.keeps_penalty_rules() and after.keeps_test_rules() and after.keeps_forced_move_rule()
+  claim after.keeps_penalty_rules() and after.keeps_test_rules() and after.keeps_disruption_rule()
   claim after.keeps_tour_rules() and after.keeps_position_rules()
 }
 
@@ -329,11 +329,11 @@ proof fn visit_keeps_test_rules(before: SavedTuner, after: SavedTuner, disrupts:
   claim after.keeps_test_rules()
 }
 
-proof fn visit_keeps_forced_move_rule(before: SavedTuner, after: SavedTuner, disrupts: Bool) {
-  require before.keeps_forced_move_rule() and after.follows(before, disrupts)
+proof fn visit_keeps_disruption_rule(before: SavedTuner, after: SavedTuner, disrupts: Bool) {
+  require before.keeps_disruption_rule() and after.follows(before, disrupts)
   require after.forced_moves <= if disrupts { after.proposals } else { before.forced_moves }
 
-  claim after.keeps_forced_move_rule()
+  claim after.keeps_disruption_rule()
 
   judged = after.judged_visits(before, disrupts)
   earlier = if disrupts {

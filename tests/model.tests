@@ -13,6 +13,7 @@ data Model {
   at: Int = 0,
   step: F64 = 1.0,
   has_passed: Bool = false,
+  proposals: Int = 0,
   forced_moves: Int = 0,
   tours: List<List<Color>> = [[]],  // The last one is under way.
 }
@@ -22,6 +23,16 @@ fn Model.discover(edit self, color: Color) -> Int {
   @rows.push(Row { color, penalty: @rows[@at].penalty })
   @start_test_afresh()
   @rows.size - 1
+}
+
+fn Model.drop(edit self, color: Color) -> Bool {
+  current = @rows[@at].color
+  if color == current or @rows.all(row => row.color != color) { return false }
+  @rows = @rows.filter(row => row.color != color)
+  @at = @rows.find_where(row => row.color == current) else panic("the walk's bin stays")
+  @start_test_afresh()
+  @tours = [[]]
+  true
 }
 
 fn Model.start_test_afresh(edit self) {
@@ -42,6 +53,7 @@ fn Model.propose(edit self, color: Color, random: F64, log_ratio: F64) -> Bool {
     if is_accepted { @at = to }
   }
 
+  @proposals += 1
   @rows[@at].penalty += @step
   @rows[@at].visits += 1
   @rows[@at].test_visits += 1
@@ -127,7 +139,7 @@ fn expect_weights(weights: Weights<Color>, rows: [Row]) {
 fn expect_tuner(tuner: Tuner<Color>, model: Model) {
   expect tuner.current() == model.rows[model.at].color and tuner.step() == model.step
   expect tuner.is_settled() == model.is_settled()
-  expect tuner.forced_moves == model.forced_moves
+  expect tuner.proposals == model.proposals and tuner.forced_moves == model.forced_moves
   expect tuner.longest_tour() == model.tours.map(tour => tour.size).max()
   expect tuner.bins() == model.rows.map(row => row.color)
   for row in model.rows {
@@ -174,6 +186,7 @@ table Ratio  | log: F64 {
 type Action =
   | propose(Color, u8, Ratio)
   | add_bin(Color)
+  | drop_bin(Color)
   | sweep(u8, u8)
   | start_run(Color)
   | propose_in_run(List<(Color, u8, Ratio)>)
@@ -213,6 +226,7 @@ test "the tuner and its final runs agree with the model" (
         tuner.add_bin(color)
         _ = model.discover(color)
       }
+      :drop_bin(color) => expect tuner.drop_bin(color) == model.drop(color)
       :start_run(color) => {
         run = FinalRun.new(tuner.freeze(), color)
         model_run = ModelRun { frozen_rows: model.rows, at: color }
