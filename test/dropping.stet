@@ -1,0 +1,65 @@
+// Drops a bin from a long walk and from a large tuner, which take too long for an ordinary test.
+import flatwalk { Options, Tuner }
+import random
+
+const coin_count = 30
+
+// README.md's 30 coins. A state has one bit for each coin, and its bin is the number of heads.
+type Walk { rng: random.Rng, tuner: Tuner<Int>, coins: u32 = 0 }
+
+fn Walk.propose(edit self) {
+  next = @coins ^ (1 << @rng.below(coin_count))
+  if @tuner.propose(next.count_ones(), @rng.float()) { @coins = next }
+}
+
+fn report(is_right: Bool, finding: Str) -> Bool {
+  Console.print("{if is_right { "ok" } else { "WRONG" }}: {finding}")
+  is_right
+}
+
+fn settles_once_impossible_bin_is_dropped(seed: Int) -> Bool {
+  var walk = Walk { rng: random.new(seed), tuner: Tuner.new(0) }
+  for _ in 0..500_000 { walk.propose() }
+  walk.tuner.add_bin(31)
+  for _ in 0..5_000_000 { walk.propose() }
+  if walk.tuner.is_settled() {
+    return report(false, "seed {seed}: it settled without 31 heads")
+  }
+
+  if not walk.tuner.drop_bin(31) { return report(false, "seed {seed}: 31 wasn't dropped") }
+
+  var more = 0
+  while not walk.tuner.is_settled() and more < 3_000_000 {
+    walk.propose()
+    more += 1
+  }
+
+  ratio = (walk.tuner.estimates().get(coin_count)?.share else 0.0) / 0.93e-9
+  report(
+    walk.tuner.is_settled() and 0.5 <= ratio <= 2.0,
+    "seed {seed}: tuning took {more.with_commas()} proposals after the drop, "
+      + "and all heads has {ratio} times its exact share",
+  )
+}
+
+fn drops_from_a_million_bins() -> Bool {
+  var tuner = Tuner.new(0, Options { min_visits: 1 })
+  for bin in 0..=1_000_000 { tuner.add_bin(bin) }
+  for bin in 0..1_000_000 { _ = tuner.propose(bin, 0.0) }
+  was_dropped = tuner.drop_bin(0) and tuner.drop_bin(1_000_000)
+  tuner = Tuner<Int>.load(tuner.save())
+  for bin in 1..1_000_000 { _ = tuner.propose(bin, 0.0) }
+  report(
+    was_dropped and tuner.step() == 0.5 and tuner.bins() == List.filled_by(999_999, at => at + 1),
+    "a million bins: the step is {tuner.step()} after dropping the first and the last",
+  )
+}
+
+fn main() -> u8 {
+  var failures = Int(not drops_from_a_million_bins())
+  for seed in 1..=10 {
+    if not settles_once_impossible_bin_is_dropped(seed) { failures += 1 }
+  }
+
+  if failures == 0 { 0 } else { 1 }
+}
