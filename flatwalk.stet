@@ -67,8 +67,9 @@ pub type Tuner<Bin: Key + Copy + Owned> {
   // Loading needs these two to check a save's other numbers. Both are 0 until there's a drop.
   dropped_visits: Size,               // The visits that went with the dropped bins.
   proposals_at_last_drop: Size,
-  // The tallies just before the last forced move. It's empty if there has been none.
-  tallies_before_forced_move: ProofOnly<Map<Bin, Tally>>,
+  // The cutoff is just before the last forced move or just after the last drop, whichever is later.
+  // This is empty if there has been neither.
+  tallies_at_cutoff: ProofOnly<Map<Bin, Tally>>,
 }
   claim @histogram.counts.size == @tallies.size and @position < @tallies.size
   claim @tours.waits.size == @tallies.size
@@ -81,10 +82,10 @@ pub type Tuner<Bin: Key + Copy + Owned> {
   // These keep each step exact, and each penalty from overflowing.
   claim @inverse_step.is_power_of_two()
   claim every _, tally in @tallies { tally.penalty <= @proposals * penalties.one }
-  // No visit from before the last forced move counts toward the test that's under way, or toward a
-  // pass that can settle tuning.
-  claim every bin: Bin { @test_visits(bin) <= @visits_since_forced_move(bin) }
-  claim if @has_passed_since_disruption { @has_enough_visits_since_forced_move() }
+  // No visit from before the cutoff counts toward the test that's under way, or toward a pass that
+  // can settle tuning.
+  claim every bin: Bin { @test_visits(bin) <= @visits_since_cutoff(bin) }
+  claim if @has_passed_since_disruption { @has_enough_visits_since_cutoff() }
 
 // Starts tuning a walk that's in the bin `start`, with a step of 1.
 pub fn Tuner.new(start: Bin, options: Options = Options {}) -> Tuner<Bin> {
@@ -92,7 +93,7 @@ pub fn Tuner.new(start: Bin, options: Options = Options {}) -> Tuner<Bin> {
   claim identical(result.options, options) and not result.has_passed_since_disruption
   claim result.bins() == [start] and result.visits(start) == 0 and result.test_visits(start) == 0
   claim result.longest_tour() == 0 and result.tours.under_way == [] and result.tours.waits == [0]
-  claim result.forced_moves == 0 and result.tallies_before_forced_move.is_empty()
+  claim result.forced_moves == 0 and result.tallies_at_cutoff.is_empty()
   claim result.dropped_visits == 0 and result.proposals_at_last_drop == 0
 
   var tallies = Map<Bin, Tally>()
@@ -109,7 +110,7 @@ pub fn Tuner.new(start: Bin, options: Options = Options {}) -> Tuner<Bin> {
     has_passed_since_disruption: false,
     dropped_visits: 0,
     proposals_at_last_drop: 0,
-    tallies_before_forced_move: proof_only(Map()),
+    tallies_at_cutoff: proof_only(Map()),
   }
 }
 
@@ -159,8 +160,8 @@ pub fn Tuner.propose(edit self, to: Bin, random: F64, log_ratio: F64 = 0.0) -> B
 
   claim if succeeds {
     every bin: Bin {
-      earlier = if forces { 0 } else { before.visits_since_forced_move(bin) }
-      @visits_since_forced_move(bin) == earlier + Int(bin == @current())
+      earlier = if forces { 0 } else { before.visits_since_cutoff(bin) }
+      @visits_since_cutoff(bin) == earlier + Int(bin == @current())
     }
   }
 
@@ -239,7 +240,7 @@ pub fn Tuner.add_bin(edit self, bin: Bin) {
   claim @longest_tour() == before.longest_tour() and @tours.under_way == before.tours.under_way
   claim every other: Bin {
     @visits(other) == before.visits(other)
-      and @visits_since_forced_move(other) == before.visits_since_forced_move(other)
+      and @visits_since_cutoff(other) == before.visits_since_cutoff(other)
       and identical(@penalty_or_guess(other), before.penalty_or_guess(other))
   }
 
@@ -262,7 +263,6 @@ pub fn Tuner.drop_bin(edit self, bin: Bin) -> Bool {
   claim every other: Bin {
     other == bin
       or (@visits(other) == before.visits(other)
-        and @visits_since_forced_move(other) == before.visits_since_forced_move(other)
         and identical(@penalty_or_guess(other), before.penalty_or_guess(other)))
   }
 
@@ -270,6 +270,12 @@ pub fn Tuner.drop_bin(edit self, bin: Bin) -> Bool {
     @bins() == before.bins().filter(other => other != bin)
       and @visits(bin) == 0
       and @penalty(bin) is none
+  }
+
+  claim if result and before.tallies.position(bin) is some(at) {
+    @bins() == before.bins().without(at)
+      and identical(@tallies.values(), before.tallies.values().without(at))
+      and @position == before.position - Int(at < before.position)
   }
 
   // The test and the tours have a place for each bin that's left, and for no other.
@@ -282,7 +288,9 @@ pub fn Tuner.drop_bin(edit self, bin: Bin) -> Bool {
       and not @has_passed_since_disruption
       and @longest_tour() == 0
       and @tours.under_way == []
-      and every other: Bin { @test_visits(other) == 0 }
+      and every other: Bin {
+        @test_visits(other) == 0 and @visits_since_cutoff(other) == 0
+      }
   }
 
   position = @tallies.position(bin) else return false
@@ -292,8 +300,14 @@ pub fn Tuner.drop_bin(edit self, bin: Bin) -> Bool {
   @dropped_visits = Size.of(@dropped_visits + visits) else unreachable()
   @proposals_at_last_drop = @proposals
   @tallies.retain((other, _) => other != bin)
-  @tallies_before_forced_move =
-    proof_only(@tallies_before_forced_move.filter((other, _) => other != bin))
+  prove identical(@tallies.entry_list(), before.tallies.entry_list().without(position)) by {
+    filter_drops_one(before.tallies.entry_list(), position, entry => entry.key != bin)
+  }
+
+  prove @tallies.keys() == before.bins().without(position)
+  prove identical(@tallies.values(), before.tallies.values().without(position))
+  proof filter_drops_one(before.bins(), position, other => other != bin)
+  @tallies_at_cutoff = proof_only(@tallies)
   if position < @position { @position -= 1 }
 
   if @histogram.counts.size <= 1 or @tours.is_missing.size <= 1 { unreachable() }
@@ -324,7 +338,7 @@ inline fn Tuner.find_or_discover(edit self, bin: Bin) -> Size {
 inline fn Tuner.record_forced_move(edit self) {
   @disrupt_test()
   @forced_moves += 1
-  @tallies_before_forced_move = proof_only(@tallies)
+  @tallies_at_cutoff = proof_only(@tallies)
 }
 
 inline fn Tuner.disrupt_test(edit self) {
@@ -373,7 +387,7 @@ pub fn Tuner.is_settled(self) -> Bool {
   }
 
   // A walk can't settle on the strength of where its forced moves put it.
-  claim if result { @has_enough_visits_since_forced_move() }
+  claim if result { @has_enough_visits_since_cutoff() }
 
   @has_passed_since_disruption
     and @step() <= @options.final_step
@@ -537,16 +551,15 @@ spec fn Tuner.has_gone_unvisited(self, position: Int, proposals: Int) -> Bool {
   @tours.waits[position] >= proposals or @tallies.values()[position].visits == 0
 }
 
-// A bin's visits since the last forced move, including that move's own, or else since tuning began.
-spec fn Tuner.visits_since_forced_move(self, bin: Bin) -> Int {
-  @visits(bin) - (@tallies_before_forced_move.get(bin)?.visits else 0)
+// A bin's visits since the last drop or forced move, including that move's own, or else all told.
+spec fn Tuner.visits_since_cutoff(self, bin: Bin) -> Int {
+  @visits(bin) - (@tallies_at_cutoff.get(bin)?.visits else 0)
 }
 
-// Since the last forced move, every known bin has had as many visits as a pass at the previous step
-// needs.
-spec fn Tuner.has_enough_visits_since_forced_move(self) -> Bool {
+// Since the cutoff, every known bin has had as many visits as a pass at the previous step needs.
+spec fn Tuner.has_enough_visits_since_cutoff(self) -> Bool {
   every bin, _ in @tallies {
-    @visits_since_forced_move(bin) >= max(@options.min_visits, @inverse_step / 2)
+    @visits_since_cutoff(bin) >= max(@options.min_visits, @inverse_step / 2)
   }
 }
 
@@ -569,4 +582,17 @@ spec fn Tuner.has_tested_visit(self, before: Tuner<Bin>, disrupts: Bool) -> Bool
   } else {
     @inverse_step == before.inverse_step and @histogram.counts == judged
   }
+}
+
+proof fn filter_drops_one<T: Exact>(items: [T], at: Int, keeps: fn(T) -> Bool) {
+  require 0 <= at < items.size and every other, item in items { keeps(item) == (other != at) }
+
+  claim identical(items.filter(keeps), items.without(at))
+
+  prove identical(items, items[..at] + [items[at]] + items[at + 1..])
+
+  filter_join(items[..at] + [items[at]], items[at + 1..], keeps)
+  filter_join(items[..at], [items[at]], keeps)
+  filter_all(items[..at], keeps)
+  filter_all(items[at + 1..], keeps)
 }

@@ -16,6 +16,7 @@ pub fn with_record_bins(bin: Case) { call_everything(bin) }
 fn call_everything<Bin: Key + Copy + Owned + Bytes<Anywhere>>(bin: Bin) {
   var tuner = Tuner.new(bin)
   tuner.add_bin(bin)
+  _ = tuner.drop_bin(bin)
   _ = tuner.propose(bin, 0.5)
   _ = (tuner.is_settled(), tuner.estimates(), tuner.penalty(bin))
 
@@ -29,6 +30,7 @@ fn call_everything<Bin: Key + Copy + Owned + Bytes<Anywhere>>(bin: Bin) {
 fn call_reloading_proofs<Bin: Key + Copy + Owned + Bytes<Anywhere>>(bin: Bin) {
   var tuner = Tuner.new(bin), twin = flatwalk.starts_sound(bin, tuner.options)
   flatwalk.twins_add_alike(edit tuner, edit twin, bin)
+  _ = flatwalk.twins_drop_alike(edit tuner, edit twin, bin)
   _ = flatwalk.twins_propose_alike(edit tuner, edit twin, bin, 0.5, 0.0)
   _ = flatwalk.proposing_stays_sound(edit tuner, bin, 0.5, 0.0)
   _ = (reload_tuner(tuner), load_tuner<Bin>([]), load_run<Bin>([]))

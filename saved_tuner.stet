@@ -67,7 +67,7 @@ fn SavedTuner.to_tuner<Bin: Key + Copy + Owned>(self, bins: [Bin]) -> Tuner<Bin>
     has_passed_since_disruption: @has_passed_since_disruption,
     dropped_visits: @dropped_visits,
     proposals_at_last_drop: @proposals_at_last_drop,
-    tallies_before_forced_move: proof_only(Map()),
+    tallies_at_cutoff: proof_only(Map()),
   }
 }
 

@@ -28,6 +28,33 @@ internal fn adding_stays_sound<Bin: Key + Copy + Owned>(edit tuner: Tuner<Bin>, 
   }
 }
 
+internal fn dropping_stays_sound<Bin: Key + Copy + Owned>(
+  edit tuner: Tuner<Bin>,
+  bin: Bin,
+) -> Bool {
+  spec earlier = old tuner
+  spec at = earlier.tallies.position(bin) else 0
+
+  claim if earlier.has_sound_save() { tuner.has_sound_save() }
+  claim result == (earlier.tallies.has(bin) and bin != earlier.current())
+  claim if result {
+    tuner.bins() == earlier.bins().without(at)
+      and tuner.to_saved().has_dropped(earlier.to_saved(), at)
+  } else {
+    identical(tuner, earlier)
+  }
+
+  before = tuner.to_saved()
+  was_dropped = tuner.drop_bin(bin)
+  after = tuner.to_saved()
+  prove if was_dropped { after.has_dropped(before, at) }
+  prove if before.is_sound() and was_dropped { after.is_sound() } by {
+    dropping_keeps_rules(before, after, at)
+  }
+
+  was_dropped
+}
+
 internal fn proposing_stays_sound<Bin: Key + Copy + Owned>(
   edit tuner: Tuner<Bin>,
   to: Bin,
@@ -87,6 +114,17 @@ internal fn twins_add_alike<Bin: Key + Copy + Owned>(
   adding_stays_sound(edit b, bin)
 }
 
+internal fn twins_drop_alike<Bin: Key + Copy + Owned>(
+  edit a: Tuner<Bin>,
+  edit b: Tuner<Bin>,
+  bin: Bin,
+) -> Bool {
+  claim if (old a).is_twin_of(old b) { a.is_twin_of(b) and result }
+
+  proof twins_have_same_tallies(a, b)
+  dropping_stays_sound(edit a, bin) == dropping_stays_sound(edit b, bin)
+}
+
 internal proof fn twins_answer_alike<Bin: Key + Copy + Owned>(
   a: Tuner<Bin>,
   b: Tuner<Bin>,
@@ -139,6 +177,18 @@ fn propose_to<Bin: Key + Copy + Owned>(
   claim if succeeds { tuner.to_saved().follows(before.to_saved(), disrupts) }
 
   is_accepted = tuner.propose(to, random, log_ratio)
+
+  // These two steps keep the search short, since `propose` speaks of bins, and a save of positions.
+  prove every at in 0..tuner.tallies.size {
+    bin = tuner.tallies.key_at(at)
+    identical(tuner.tallies.get(bin), some(tuner.tallies.values()[at]))
+      and (bin == tuner.current()) == (at == tuner.position)
+  }
+
+  prove every at in 0..tuner.tallies.size {
+    identical(before.tallies.get(tuner.tallies.key_at(at)), before.tallies.values().get(at))
+  }
+
   prove every at in 0..tuner.tallies.size {
     (before.tours.under_way + [tuner.position]).has(at)
       == (before.tours.is_missing.get(at) == false or at == tuner.position)
@@ -209,6 +259,31 @@ spec fn SavedTuner.has_added(self, before: SavedTuner) -> Bool {
     }
 }
 
+spec fn SavedTuner.has_dropped(self, before: SavedTuner, at: Int) -> Bool {
+  0 <= at < before.tallies.size
+    and at != before.position
+    and @has_matching_sizes()
+    and before.has_matching_sizes()
+    and identical(self, SavedTuner {
+      ..before,
+      tallies: @tallies,
+      test_visits: @test_visits,
+      longest_tour: 0,
+      tour_length: 0,
+      is_missing_from_tour: @is_missing_from_tour,
+      position: @position,
+      has_passed_since_disruption: false,
+      dropped_visits: @dropped_visits,
+      proposals_at_last_drop: before.proposals,
+    })
+    and identical(@tallies, before.tallies.without(at))
+    and @position == before.position - Int(at < before.position)
+    and @dropped_visits == before.dropped_visits + before.visits_at(at)
+    and every other in 0..@tallies.size {
+      @test_visits[other] == 0 and @is_missing_from_tour[other]
+    }
+}
+
 // One proposal takes `before` to `self`, if it leaves the walk at `position`, with these bins.
 spec fn SavedTuner.follows(self, before: SavedTuner, disrupts: Bool) -> Bool {
   @has_matching_sizes()
@@ -217,6 +292,8 @@ spec fn SavedTuner.follows(self, before: SavedTuner, disrupts: Bool) -> Bool {
       or (disrupts and @tallies.size == before.tallies.size + 1))
     and identical(@options, before.options)
     and @proposals == before.proposals + 1
+    and @dropped_visits == before.dropped_visits
+    and @proposals_at_last_drop == before.proposals_at_last_drop
     and @has_tallied_visit(before)
     and @has_tested_visit(before, disrupts)
     and @has_toured_visit(before)
@@ -300,6 +377,13 @@ proof fn only_one_follows(
 
 proof fn adding_keeps_rules(before: SavedTuner, after: SavedTuner) {
   require before.is_sound() and after.has_added(before)
+
+  claim after.keeps_penalty_rules() and after.keeps_test_rules() and after.keeps_disruption_rule()
+  claim after.keeps_tour_rules() and after.keeps_position_rules()
+}
+
+proof fn dropping_keeps_rules(before: SavedTuner, after: SavedTuner, at: Int) {
+  require before.is_sound() and after.has_dropped(before, at)
 
   claim after.keeps_penalty_rules() and after.keeps_test_rules() and after.keeps_disruption_rule()
   claim after.keeps_tour_rules() and after.keeps_position_rules()
