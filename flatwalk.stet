@@ -589,10 +589,6 @@ proof fn filter_drops_one<T: Exact>(items: [T], at: Int, keeps: fn(T) -> Bool) {
 
   claim identical(items.filter(keeps), items.without(at))
 
-  prove identical(items, items[..at] + [items[at]] + items[at + 1..])
-
-  filter_join(items[..at] + [items[at]], items[at + 1..], keeps)
-  filter_join(items[..at], [items[at]], keeps)
   filter_all(items[..at], keeps)
   filter_all(items[at + 1..], keeps)
 }
