@@ -54,10 +54,11 @@ run_job tmp/main 1 | diff printed -
 cmp finished.bin job.bin
 
 # An ordinary build wrote these files, with the first version of the package that could save.
+# Their tuner is settled and never saved again, so they end as that version's own job did.
 for runs in 2 6; do
   cp "$given/job_after_$runs.bin" job.bin
   run_job out/main $((runs + 1)) | tail -n 1 | diff - <(echo "12: 0.95 ± 0.03 in a billion")
-  cmp finished.bin job.bin
+  cmp "$given/job_after_12.bin" job.bin
 done
 
 new_project tuning < "$given/tuning.txt"
@@ -69,6 +70,7 @@ for _ in numbers texts variants records; do
   echo "2 visits, 0 in the test, penalty 2, share 0.5"
   echo "the random number must be from 0 to 1: still 4 proposals"
   echo "the save is shorter than it should be"
+  echo "dropped (false, true, false): 1 bin, 4 proposals, step 0.5, tour 0"
 done | expect_output
 
 new_project pooling < "$given/pooling.txt"

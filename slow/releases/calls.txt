@@ -15,3 +15,4 @@ show(FinalRun.new(level(bin), bin).save().percent_encode())
 show(FinalRun<Bin>.load([]).visits(bin) catch _ { -1 })
 show(Pool<Bin>.new([]).visits(bin))
 show(Pool.new([FinalRun.new(level(bin), bin)]).estimates().size)
+var thinned = Tuner.new(bin); show(thinned.drop_bin(bin))

@@ -1,4 +1,4 @@
-// Tunes, saves and loads with each kind of bin, and then tries a bad number and a damaged save.
+// With each kind of bin, it tunes, saves, loads, tries a bad number and a damaged save, and drops.
 import bytes { Anywhere, Bytes }
 import local/flatwalk { Options, Tuner }
 
@@ -22,6 +22,11 @@ fn report<Bin: Key + Copy + Owned + Bytes<Anywhere>>(a: Bin, b: Bin) {
   var save = tuner.save()
   _ = save.pop()
   _ = Tuner<Bin>.load(save) catch e { Console.print("{e}") }
+
+  dropped = (tuner.drop_bin(b), tuner.drop_bin(a), tuner.drop_bin(a))
+  tuner = Tuner<Bin>.load(tuner.save())
+  counts = "{tuner.bins().size} bin, {tuner.proposals} proposals"
+  Console.print("dropped {dropped}: {counts}, step {tuner.step()}, tour {tuner.longest_tour()}")
 }
 
 fn main() {
