@@ -42,8 +42,9 @@ demo/main.stet sets a tuned walk beside a plain one and the exact answers. Build
 | `Tuner.new(start, options)` | Starts tuning a walk that's in the bin `start`. You can leave out `options`. |
 | `tuner.propose(to, random, log_ratio)` | Returns whether to make a move, and penalizes the bin that the walk ends up in. It fails with `InvalidProposal` if `random` isn't from 0 to 1, or `log_ratio` is NaN. |
 | `tuner.add_bin(bin)` | Makes a bin known in advance, so that tuning waits for it. |
+| `tuner.drop_bin(bin)` | [Forgets a bin](#dropping-a-bin), so that tuning no longer waits for it. It returns false and changes nothing if the bin isn't known, or the walk is in it. |
 | `tuner.is_settled()` | Says whether you can stop tuning, by [the rule below](#when-tuning-is-settled). |
-| `tuner.estimates()` | Maps each visited bin to its natural `share`, and its `log_share` for when that's too small for a float. |
+| `tuner.estimates()` | Maps each known bin that has had a visit to its natural `share`, and its `log_share` for when that's too small for a float. |
 | `tuner.freeze()` | Returns `Weights` for a final run. |
 | `tuner.step()`, `longest_tour()`, `proposals`, `forced_moves`, `current()`, `bins()`, `visits(bin)`, `test_visits(bin)`, `penalty(bin)` | Show how tuning is going. |
 | `FinalRun.new(weights, start)` | Starts a run under frozen weights. It has `propose`, `estimates`, `proposals`, `forced_moves`, `current` and `visits` too. |
@@ -56,7 +57,7 @@ demo/main.stet sets a tuned walk beside a plain one and the exact answers. Build
 | `pool.proposals`, `visits(bin)`, `estimates()` | Give the runs' totals, and each visited bin's `share`, `log_share` and `relative_error`. |
 
 ## A job that stops, carries on and pools
-Each time that you run this program, it makes 500,000 more proposals, and keeps the job in a file. The first three times, it tunes. After that, it adds a final run and pools all that it has. The twelfth time, it prints "0.95 ± 0.03 in a billion".
+Each time that you run this program, it makes 500,000 more proposals, and keeps the job in a file. The first two times, it tunes. After that, it adds a final run and pools all that it has. The twelfth time, it prints "0.95 ± 0.03 in a billion".
 
 ```stet
 import bytes { Bytes }
@@ -111,6 +112,8 @@ To use several machines, give each the same settled tuner and state, and its own
 ### Saving and loading
 A loaded tuner or final run gives exactly the answers that the original would have, now and after any further calls. Loading is no visit, discovery or forced move. A save doesn't hold your walk's state or its random numbers, so store those with it.
 
+Saves from before the package had `drop_bin` still load. But that older package can't read a tuner that this one saved, so update all of a job's machines together.
+
 Whole numbers and texts can be saved as they are. If your bin is a variant or a record, add `import bytes { Bytes }` and a line such as `Shape is Bytes`. A program that never saves needs neither. If a bin's type contains itself, `save` fails with `TooDeep` past the 256 levels that Stet's format can read.
 
 | `InvalidSave` | Meaning |
@@ -120,7 +123,7 @@ Whole numbers and texts can be saved as they are. If your bin is a variant or a 
 | `:damaged` | It doesn't match its checksum. |
 | `:wrong_kind` | It's a tuner's save and you loaded it as a final run, or the reverse. |
 | `:unreadable` | Its contents can't be read, probably since they're for another type of bin. |
-| `:inconsistent` | Its numbers contradict each other, as when the visits don't add up to the proposals. |
+| `:inconsistent` | Its numbers contradict each other, as when the visits, with any that were dropped, don't add up to the proposals. |
 
 The checksum catches accidents, and isn't a signature. Someone who edits a save, and keeps its checksum right and its numbers consistent, can load a state that no walk reached. Nor does a save name its type of bin, so it loads as any other type that can read those bins.
 
@@ -162,12 +165,12 @@ It also proves some of the package's claims again for your types of bin, so the 
 ## Getting right answers
 - **Report every proposal,** even one that stays in its bin, each with a fresh random number.
 - **Pass a `log_ratio` unless states are equally likely and each move is proposed as often as its reverse.** It's ln(p(new) q(new → old) / (p(old) q(old → new))), where p is a state's natural probability and q is the chance of proposing a move. If you draw each state afresh from your generator, that's 0, so leave it out. Minus infinity refuses a move, and doesn't discover its bin. Plus infinity forces one, as for a restart, which [holds up tuning and biases a final run](#forced-moves).
-- **Give tuning a budget.** It never settles if the walk can't get back to a known bin. `test_visits` shows which bin that is. Nor does it settle if the walk restarts too often, which `forced_moves` shows.
+- **Give tuning a budget.** It never settles if the walk can't get back to a known bin. `test_visits` shows which bin that is, and [`drop_bin`](#dropping-a-bin) lets tuning go on without it. Nor does it settle if the walk restarts too often, which `forced_moves` shows.
 - **Check `is_settled()` before you use the estimates or the weights.** Earlier ones can be wrong by any factor, and a final run can't make up for that, since such weights trap it in one bin.
-- **Settled doesn't mean complete.** The shares add up to 1 over the bins that were visited. Use `add_bin` for those that you know of.
+- **Settled doesn't mean complete.** The shares add up to 1 over the known bins that were visited. Use `add_bin` for those that you know of.
 
 ## The step and the evenness test
-The step starts at 1, and halves whenever every known bin has had enough visits since the test last restarted. Passing restarts the test, and so does discovering a bin or forcing a move. A bin is discovered when it's first proposed, and starts with the penalty of the bin that the walk is in.
+The step starts at 1, and halves whenever every known bin has had enough visits since the test last restarted. Passing restarts the test, and so does discovering a bin, forcing a move or dropping a bin. A bin is discovered when it's first proposed, and starts with the penalty of the bin that the walk is in.
 
 | In `Options` | Default | Meaning |
 |-|-|-|
@@ -178,13 +181,13 @@ The step starts at 1, and halves whenever every known bin has had enough visits 
 A proposal takes constant time, amortized. We measured about 40 ns with a thousand bins, and 250 ns with a million.
 
 ## When tuning is settled
-A *tour* lasts until every known bin has had a visit, and then the next one begins. `longest_tour()` is the most proposals that any tour has taken, including the one that's under way.
+A *tour* lasts until every known bin has had a visit, and then the next one begins. `longest_tour()` is the most proposals that any tour since the last drop has taken, including the one that's under way.
 
-**Tuning is settled when the evenness test has passed since the last discovery or forced move, and**
+**Tuning is settled when the evenness test has passed since the last discovery, forced move or drop, and**
 
     step <= min(final_step, known bins / (25 * longest tour))
 
-While a bin waits for a visit, the others' penalties grow and its estimate falls. The second limit means that even the longest tour would add only 0.04 to the mean penalty. If you go on tuning, a discovery, a forced move or a longer tour can unsettle it again.
+While a bin waits for a visit, the others' penalties grow and its estimate falls. The second limit means that even the longest tour would add only 0.04 to the mean penalty. If you go on tuning, a discovery, a forced move, a drop or a longer tour can unsettle it again.
 
 ### Forced moves
 A *forced move* is a valid proposal whose `log_ratio` is plus infinity, even if it stays in its bin or would have been accepted anyway. A tuner and a final run each count theirs in `forced_moves`, starting from 0.
@@ -196,6 +199,15 @@ That rule doesn't get right estimates from a walk that keeps restarting:
 - **Early restarts can make settling much slower, even once they stop.** The 30 coins settle in about 0.8 million proposals. With a restart at every 100th of the first million, they took about 1.8 million, and at every 10th, 36 to 75 million.
 - **Forced moves bias a final run, so check that its `forced_moves` is 0.** With good weights and a restart at every 100th proposal, the share of 30 heads was about 40 times too small. `weights.accepts` keeps no count.
 - **No finite `log_ratio` makes a forced move,** however large it is. If you report restarts with 1e308, tuning can settle with wrong estimates, and the count stays at 0.
+
+### Dropping a bin
+If you declared a bin that the walk can't reach, or it can't get back to one, `tuner.drop_bin(bin)` lets tuning go on with what it has learned:
+- The bin is no longer known. Its visits and its penalty are gone, and it isn't in `bins()`, the estimates or any weights that you freeze afterwards.
+- The other bins keep their order, their visits and their penalties. The step, `proposals` and `forced_moves` stay as they are, so `proposals` still counts any visits that the dropped bin had.
+- The evenness test restarts, and tuning isn't settled until it has passed again. A new tour begins, and `longest_tour()` starts again from 0.
+- The bin isn't banned. If you add it or propose it, even in a move that's refused, it's discovered like any new bin, and comes last. To refuse a move without that, give it a `log_ratio` of minus infinity.
+
+You can't drop the bin that the walk is in, since a refused move has to count for it. A drop takes time in proportion to the known bins, and we measured about 60 ms for a million.
 
 ### What it costs
 Settling takes at least about 1 / `final_step` proposals for each bin, so the textbook's 1e-8 is seldom worth it. It takes about 25 to 100 times the longest tour, if that's more. For a bin that comes up once in N fresh draws, that's about 100 N to 1,000 N.
@@ -210,7 +222,7 @@ Settling takes at least about 1 / `final_step` proposals for each bin, so the te
 ### Where it can still mislead
 - **It can't wait for a bin that was never proposed or declared.** A walk that knows only one bin settles after about 17,000 proposals, probably before it has met a 1 in 100,000 case.
 - **It sees only bins.** If a bin has a part that the walk hasn't got to yet, or seldom leaves, the tours can be short while the estimates are wrong.
-- **It judges by the walk so far.** If you change your generator, start a new tuner. And one long stall is never forgotten, so it makes settling slower than the rest of the walk needs.
+- **It judges by the walk so far.** If you change your generator, start a new tuner. And one long stall is only forgotten at a drop, so it makes settling slower than the rest of the walk needs.
 - **A late bin's estimate can lag.** If a very common bin becomes known when the step is already fine, the others can be about 1.6 times too large when tuning first settles again.
 - **The estimates are still random.** The worst of them is typically off by about 15%, and an unlucky run can be off by a factor of 2. For more accuracy, use a longer final run or a smaller `final_step`. At 1e-6, the estimate of 60 heads is typically off by 2%.
 
@@ -230,10 +242,16 @@ These hold for calls that return, and for two types of bin: Int, and a record th
 - `test_visits` counts each bin's visits since the test last restarted.
 - Discovering a bin restarts the test, and keeps the step, the penalties and the total visits.
 - A forced move restarts the test too, with its own visit as the first. All that's said here of a proposal holds for it as well.
-- A tour ends exactly when every known bin has had a visit in it, and `longest_tour()` is the length of the longest. It only grows to n if some known bin had no visit in the n - 1 proposals before.
-- Tuning is settled exactly when the rule above holds, with the options that you gave. So it's never settled above `final_step`, or before the evenness test has passed since the last discovery or forced move.
-- No visit from before the last forced move counts toward that pass. Once settled, every known bin has had at least `min_visits` since that move, counting the move's own, and at least 1 / (2 × step).
+- A tour ends exactly when every known bin has had a visit in it, and `longest_tour()` is the length of the longest since the last drop. It only grows to n if some known bin had no visit in the n - 1 proposals before.
+- Tuning is settled exactly when the rule above holds, with the options that you gave. So it's never settled above `final_step`, or before the evenness test has passed since the last discovery, forced move or drop.
+- No visit from before the last forced move or drop counts toward that pass. Once settled, every known bin has had at least `min_visits` since then, counting a forced move's own, and at least 1 / (2 × step).
 - It's never settled while a known bin has been waiting for a visit for more than 0.08 × known bins / step proposals.
+
+**Dropping a bin:**
+- It returns true exactly when the bin is known and the walk isn't in it. Otherwise it changes nothing.
+- The bin is then unknown, with no visits and no penalty, and the other bins keep their order. The test, the tours and settling go by the known bins alone, as above, so none of them waits for it.
+- It never changes the step, the counts of proposals and forced moves, the walk's bin, or another bin's visits or penalty.
+- It leaves tuning unsettled, with no test visits, no tour under way and a longest tour of 0.
 
 **Weights:**
 - `freeze` never panics, and lists exactly the known bins. Each log weight is the largest penalty minus the bin's own. So the most penalized bin has 0, and no bin is favored over a less penalized one.
@@ -241,13 +259,13 @@ These hold for calls that return, and for two types of bin: Int, and a record th
 - A final run never changes its weights. The compiler also stops callers from editing a `Weights`, which shares nothing with its tuner.
 
 **Estimates,** from a tuner or a final run:
-- They list exactly the bins that have had a visit.
+- They list exactly the bins that have had a visit. In tuning, a dropped bin's visits no longer count.
 - Each `log_share` is the bin's log, minus ln of the sum of exp of every listed bin's log, and `share` is exp of that. In tuning, a bin's log is its penalty minus the largest. In a final run, it's ln(visits) minus how far its log weight is above the least of any visited bin.
 
 **Saving and loading:**
-- Whatever `save` returns loads. A final run loads as the same value. A tuner loads as one that gives the same answers as the original, and still does after any proposals and added bins.
+- Whatever `save` returns loads. A final run loads as the same value. A tuner loads as one that gives the same answers as the original, and still does after any proposals, added bins and drops.
 - Loading fails for a save that's cut short, has bytes added or any one byte changed, or is of the other kind. No bytes make it panic.
-- Whatever loads keeps the rules above from then on. Its visits add up to its proposals, which are at least its forced moves, and it can be saved and loaded again. In a tuner, the step, the penalties, the test, the forced moves and the tours also fit those visits, by the rules in saved_tuner.stet.
+- Whatever loads keeps the rules above from then on. Its visits, with any that were dropped, add up to its proposals, which are at least its forced moves, and it can be saved and loaded again. In a tuner, the step, the penalties, the test, the forced moves and the tours also fit those visits, by the rules in saved_tuner.stet.
 
 **Pooling:**
 - It succeeds exactly when every run has the first one's weights and no forced move, and the proposals total at most 2^56. If a run has one of those two faults, it names the first such run, and its weights if it has both.
@@ -263,6 +281,7 @@ The prover can't follow `exp` and `ln`. It shows that the code works out the for
 - That a final run is even and unbiased.
 - The value of a pooled error, that it's finite, and that it covers the exact answer about as often as it should.
 - That reordering the runs changes the shares and errors only by rounding.
+- That saves from earlier versions load.
 - Which reason a load fails with, that `save` fails only for a bin that's too deep, and that a save doesn't grow with the proposals.
 - Other types of bin.
 - That a program which uses the package can be released, and then gives an ordinary build's answers. slow/releases.sh tries that in new projects, with each call and each kind of bin. It takes about five minutes, so run it by hand after a change. test/generic_guards.sh quickly finds any guard that such a release would reject.
