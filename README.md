@@ -227,13 +227,13 @@ Settling takes at least about 1 / `final_step` proposals for each bin, so the te
 - **The estimates are still random.** The worst of them is typically off by about 15%, and an unlucky run can be off by a factor of 2. For more accuracy, use a longer final run or a smaller `final_step`. At 1e-6, the estimate of 60 heads is typically off by 2%.
 
 ## What's proved
-These hold for calls that return, and for two types of bin: Int, and a record that holds a text and a variant.
+These are proved for two types of bin: Int, and a record that holds a text and a variant. They don't rule out a panic, except where they say so.
 
 **Each proposal,** in tuning or in a final run:
 - It fails exactly when one of its numbers is bad, and then says which, and changes nothing. If both are, it names `random`.
 - Otherwise it adds exactly one visit: to the proposed bin if it's accepted, and otherwise to the bin that the walk stayed in.
 - A `log_ratio` of minus infinity is always refused, and plus infinity is always accepted.
-- Any other move is accepted exactly when x >= 0 or `random` < exp(x). In tuning, x is `log_ratio` plus the fall in penalty. In a final run or `weights.accepts`, it's `log_ratio` plus the rise in log weight.
+- Any other move is accepted exactly when x >= 0 or `random` < exp(x). In tuning, x is `log_ratio`, plus the current bin's penalty, minus the proposed bin's. In a final run or `weights.accepts`, it's `log_ratio`, plus the proposed bin's log weight, minus the current bin's.
 - `forced_moves` starts at 0, and rises by one exactly when a valid proposal has a `log_ratio` of plus infinity.
 
 **Tuning:**
@@ -241,10 +241,10 @@ These hold for calls that return, and for two types of bin: Int, and a record th
 - A proposal halves the step if all known bins then meet the evenness test, and otherwise leaves it alone. The step is never less than 1 / (proposals + 1).
 - `test_visits` counts each bin's visits since the test last restarted.
 - Discovering a bin restarts the test, and keeps the step, the penalties and the total visits.
-- A forced move restarts the test too, with its own visit as the first. All that's said here of a proposal holds for it as well.
-- A tour ends exactly when every known bin has had a visit in it, and `longest_tour()` is the length of the longest since the last drop. It only grows to n if some known bin had no visit in the n - 1 proposals before.
-- Tuning is settled exactly when the rule above holds, with the options that you gave. So it's never settled above `final_step`, or before the evenness test has passed since the last discovery, forced move or drop.
-- No visit from before the last forced move or drop counts toward that pass. Once settled, every known bin has had at least `min_visits` since then, counting a forced move's own, and at least 1 / (2 × step).
+- A forced move restarts the test too, and its own visit is the first of the new test. The other rules for a proposal still hold.
+- A tour ends exactly when every known bin has had a visit in it, and `longest_tour()` is the length of the longest since the last drop. It only grows to n after some known bin has gone n - 1 proposals without a visit.
+- Tuning is settled exactly when [the rule for settling](#when-tuning-is-settled) holds, with the options that you gave. So it's never settled above `final_step`, or before the evenness test has passed since the last discovery, forced move or drop.
+- No visit from before the last forced move or drop counts toward passing the test. Once tuning is settled, every known bin has had at least `min_visits` visits since then, and at least 1 / (2 × step). The forced move's own visit counts as one.
 - It's never settled while a known bin has been waiting for a visit for more than 0.08 × known bins / step proposals.
 
 **Dropping a bin:**
@@ -260,15 +260,17 @@ These hold for calls that return, and for two types of bin: Int, and a record th
 
 **Estimates,** from a tuner or a final run:
 - They list exactly the bins that have had a visit. In tuning, a dropped bin's visits no longer count.
-- Each `log_share` is the bin's log, minus ln of the sum of exp of every listed bin's log, and `share` is exp of that. In tuning, a bin's log is its penalty minus the largest. In a final run, it's ln(visits) minus how far its log weight is above the least of any visited bin.
+- A bin's `share` is in proportion to exp(penalty) in tuning, and to visits / exp(log weight) in a final run. It's divided by the total of those over the listed bins. That's all worked out in logs, which gives `log_share`, and `share` is exp of that.
 
 **Saving and loading:**
 - Whatever `save` returns loads. A final run loads as the same value. A tuner loads as one that gives the same answers as the original, and still does after any proposals, added bins and drops.
 - Loading fails for a save that's cut short, has bytes added or any one byte changed, or is of the other kind. No bytes make it panic.
-- Whatever loads keeps the rules above from then on. Its visits, with any that were dropped, add up to its proposals, which are at least its forced moves, and it can be saved and loaded again. In a tuner, the step, the penalties, the test, the forced moves and the tours also fit those visits, by the rules in saved_tuner.stet.
+- Whatever loads keeps the rules above from then on, and can be saved and loaded again.
+- Its numbers agree with each other. Its visits, with any that were dropped, add up to its proposals, and it has no more forced moves than proposals. saved_tuner.stet has the further checks on a tuner's step, penalties, test and tours.
 
 **Pooling:**
-- It succeeds exactly when every run has the first one's weights and no forced move, and the proposals total at most 2^56. If a run has one of those two faults, it names the first such run, and its weights if it has both.
+- It succeeds exactly when every run has the first one's weights and no forced move, and the proposals total at most 2^56.
+- If it fails with `:different_weights` or `:forced_move`, it names the first run with either fault, and gives the right reason. That's `:different_weights` if the run has both.
 - All the runs in a pool give each bin the same log weight, even a bin that isn't listed.
 - The pool's proposals, and each bin's visits, are the sums of the runs'.
 - Its estimates list exactly the visited bins. Their shares and logs come from the final run's formula above, on the total visits.
@@ -280,10 +282,11 @@ The prover can't follow `exp` and `ln`. It shows that the code works out the for
 - That tuning does settle, and the accuracy of the estimates and weights when it has.
 - That a final run is even and unbiased.
 - The value of a pooled error, that it's finite, and that it covers the exact answer about as often as it should.
+- That pooling reports different weights or a forced move as such, and not as `:too_many_proposals`, and which run it names when there are too many.
 - That reordering the runs changes the shares and errors only by rounding.
 - That saves from earlier versions load.
 - Which reason a load fails with, that `save` fails only for a bin that's too deep, and that a save doesn't grow with the proposals.
 - Other types of bin.
-- That a program which uses the package can be released, and then gives an ordinary build's answers. slow/releases.sh tries that in new projects, with each call and each kind of bin. It takes about five minutes, so run it by hand after a change. test/generic_guards.sh quickly finds any guard that such a release would reject.
+- That a program which uses the package can be released, and then gives an ordinary build's answers. slow/releases.sh tries that in new projects, with each call and each kind of bin. It takes about five minutes, so run it by hand after a change. test/generic_guards.sh quickly finds any guard that such a release would reject. Neither tries an Int with a range for bins. With some ranges, such as 0 to 30, a program that pools can't yet be released (see REVIEWS.md).
 
 The tests use a plain model of the tuner, its weights, the final run, both estimates and pooling, and problems whose exact answers are known. The longest walks are in test/, which `stet test --scripts` runs. Overflow of the counters is checked at run time.
