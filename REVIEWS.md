@@ -1,5 +1,50 @@
 # Reviews
 
+## 2027-01-08, a second review, of commit 9b4c055
+The code is as the review below saw it, so I looked where that one didn't. I found one more bug that stops a release, and that the first one reaches further. I found no panic, and no lost data or wrong answer beyond what the written rules allow.
+
+### Bug: a program that pools runs can't be released if its bin is a record that holds an array
+**Input.** Make a project with `stet new DIR tool empty`, add this package as local/flatwalk, and run `stet release` on this src/main.stet:
+
+```stet
+import local/flatwalk { FinalRun, Pool, Weights }
+
+data Mix { counts: [Int; 3] }
+
+fn main() {
+  bin = Mix { counts: [0, 1, 2] }
+  var run = FinalRun<Mix>.new(Weights.new(Map()), bin)
+  _ = run.propose(bin, 0.5)
+  Console.print("{Pool.new([run]).visits(bin)}")
+}
+```
+
+**The right answer** is a release that prints 1, as an ordinary build does. Rule 17 in NOTES.md says that the package never stops a correct program with records for bins from being released. README.md only warns of an Int with a range.
+
+**What it did.** It built no release, and did the same on a second try and in another new project. The claim and the message aren't those of the bug below, so check a cure against both:
+
+    deps/local.flatwalk/pooling.stet:137: not proved: it needs a `proved require` to give an answer here, and that leads to `counts_of`, which is ordinary code that may panic or never return
+    release: FAILED: the claim at deps/local.flatwalk/pooling.stet:137 isn't proved.
+
+A field of `[u8; 4]` fails in the same way, and that record is released if the program doesn't pool. The program above is released with a field of `List<u8>`, with a bare `[Int; 2]` for a bin, and with a variant that holds an array.
+
+### The bug below isn't only for ranges
+The same program fails at pooling.stet:117, as that one does, if its bin is a record with a field of `[Bool; 8]`, which rule 17 covers, or a `Char`. Both are released if the program doesn't pool.
+
+### For the owner to decide
+These follow the written rules, but could hurt a user. Should any be changed, or get a warning in README.md?
+1. **The obvious loop for dropping stuck bins drops nearly all of them.** I tuned the 30 coins for 500,000 proposals with the bin 31 declared, and only that bin had no test visits. Then `for bin in tuner.bins() { if tuner.test_visits(bin) == 0 { _ = tuner.drop_bin(bin) } }` left 2 of the 32 bins, since the first drop sets every bin's test visits to 0. What they had learned was lost. README.md points to those two calls together, and doesn't say to list the bins first.
+2. **A rare bin that comes late can cost thousands of times more.** Two bins, one of them e^100 times rarer by its `log_ratio`, settled in 34,000 proposals. When the rare one was added after 20,000 proposals in the other, they took 75 million. At e^1000 it was 39,000, against not settling in 400 million. README.md only warns of a late common bin.
+3. **A very rare bin's sample weight is 0.** With settled weights, a bin that's e^800 times rarer than the commonest had a `sample_weight` of 0. So a weighted mean over just such bins is 0 / 0, though their `log_share` is still good.
+4. **Dropping many bins is slow.** Dropping half of 100,000 bins took 25 s, and that grows with the square of the bins. The ticket allows it, since it expects drops to be rare.
+
+### What else I tried
+- **Releases:** programs that tune, drop, save, load and pool, with 20 more types of bin. They include tuples, optionals, lists, tables, distinct and recursive types, and records that are empty, nested, generic or have a `where`. Three more had `must only panic explicitly`. All matched their ordinary builds.
+- **Older saves:** 20,000 random tuners and final runs from each of the commits 655028a and d0b8bd0 loaded, and gave the same answers as they did there. README.md's job went on across an update of the package. Its release then needed `stet accept` again, which the error says.
+- **Edited saves:** 3 million with random changes and a right checksum. About 380,000 loaded, and none panicked or gave a share outside 0 to 1 as it went on.
+- **Known answers:** the two extreme energies of Ising models up to 16 by 16, 300 fair coins, coins with a chance of 1 in a million, and 1,000 uneven bins drawn afresh. Once settled, every estimate that I checked was within a factor of 1.35. In 20 pools of ten runs made in tasks, 93% of the shares were within two errors of the exact ones.
+- **Times:** 300,000 bins as long texts, lists, pairs, high bits of an i128 and the bits of floats, visited in order, in reverse and by forced moves. None was slow.
+
 ## 2027-01-08, of commit 3b52901
 I found one bug, which stops a release. I found no lost data, no panic, and no wrong answer beyond the gaps that README.md and NOTES.md name.
 
