@@ -81,6 +81,41 @@ a: share 0.500000000000, error 0.500000000000
 b: share 0.500000000000, error 0.500000000000
 END
 
+# Releases two programs that pool, with the type of bin that $2 declares and the bins $3 to $5.
+release_pooling() {
+  new_project "$1" < <(cat "$given/one_run.txt" - <<< "$2"; echo "const a: Bin = $3")
+  release
+  expect_output <<< 1
+
+  new_project "$1_job" < <(
+    cat "$given/whole_job.txt" - <<< "${2/data Bin/data Bin is Bytes}"
+    printf 'const %s: Bin = %s\n' a "$3" b "$4" x "$5"
+  )
+  quietly stet accept
+  release
+  expect_output <<END
+dropped: true
+8 proposals
+log weight 0, 4 visits, share 0.5, error 0.5
+log weight 0, 4 visits, share 0.5, error 0.5
+END
+}
+
+# The same, for a record whose one field has the type $2.
+release_pooling_records() {
+  release_pooling "$1" "data Bin { items: $2 }" \
+    "Bin { items: $3 }" "Bin { items: $4 }" "Bin { items: $5 }"
+}
+
+release_pooling heads 'type Bin = Int where 0 <= it <= 30' 1 0 30
+release_pooling from_zero 'type Bin = Int where it >= 0' 1 0 1000
+release_pooling characters 'type Bin = Char' "'a'" "'b'" "'x'"
+release_pooling_records three_numbers '[Int; 3]' '[0, 1, 2]' '[0, 1, 3]' '[2, 1, 0]'
+release_pooling_records four_bytes '[u8; 4]' '[0, 1, 2, 3]' '[0, 1, 2, 4]' '[255; 4]'
+release_pooling_records eight_bools '[Bool; 8]' '[false; 8]' '[true; 8]' \
+  '[true, false, false, false, false, false, false, false]'
+release_pooling_records two_texts '[Text; 2]' '["a", "b"]' '["b", "a"]' '["", "x"]'
+
 # Releases a program that makes the calls $2 for each bin after that.
 release_calls() {
   new_project "$1" <<END
