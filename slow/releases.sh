@@ -23,6 +23,13 @@ new_project() {
 release() {
   quietly stet release
   quietly stet build
+
+  # A release that needs one of the package's claims may fail with another type of bin.
+  quietly stet prove -v
+  if grep '^deps/' "$work/log"; then
+    echo "This release needed those claims of the package's."
+    exit 1
+  fi
 }
 
 # Both builds have to print the standard input.
@@ -128,6 +135,17 @@ Shape is Bytes
 Nest is Bytes
 data Case is Bytes { name: Text, shape: Shape }
 
+type Heads = Int where 0 <= it <= 30
+type Even = Int where it % 2 == 0
+type Name = Text where it.size > 0
+type Usd = Decimal(2)
+type Only = only
+Only is Bytes
+data Empty is Bytes {}
+data Board is Bytes { rows: [[Heads; 8]; 8] }
+data Span is Bytes { from: Int, to: Int } where from < to
+data Tree is Bytes { label: Char, children: List<Tree> }
+
 fn show<T: Shown>(answer: T) { Console.print("{answer}") }
 fn level<Bin: Key + Copy + Owned>(bin: Bin) -> Weights<Bin> { Weights.new(Map.of_pairs([(bin, 0.0)])) }
 
@@ -152,6 +170,12 @@ for at in "${!calls[@]}"; do
   release_calls "call_$((at + 1))" "${calls[at]}" "${bins[at % ${#bins[@]}]}"
 done
 
+bins+=(
+  'Heads(1)' 'Even(2)' 'Name("a")' 'Usd(1)' "Char('a')" true '()' 1s 'i128(1)' 'Only.only'
+  'Empty {}' 'Board { rows: [[1; 8]; 8] }' 'Span { from: 1, to: 2 }'
+  "Tree { label: 'a', children: [] }" 'Heads.of(1)' '(Heads(1), [true; 8])' 'List<Board>()'
+  'Box.of(1)' 'Frozen.of(1)'
+)
 release_calls every_call "$(cat "$given/calls.txt")" "${bins[@]}"
 
 echo "Every program was released, and gave the right answers."
