@@ -21,7 +21,7 @@
 14. Whatever loads keeps every rule that a tuner or a final run always keeps.
 15. Loading fails with a reason for a save that's cut short, has bytes added or any one byte changed, or is of the other kind. No bytes crash it.
 16. Pooling counts each visit of each listed run exactly once, and never mixes different weights or takes a run with a forced move.
-17. The package never stops a correct program of mine from being released, whichever calls it uses, with whole numbers, texts, variants or records for bins.
+17. The package never stops a correct program of mine from being released, whichever calls it uses, with any type of bin that an ordinary build accepts.
 18. A release gives the same answers as an ordinary build, and reports bad numbers and damaged saves without crashing.
 19. After a drop, tuning never waits for that bin, unless I make it known again.
 20. A drop never changes the step, or another bin's visits or penalty.

@@ -158,8 +158,6 @@ Run `stet release` in your project, and ship out/main, with licenses.txt if it w
 
 A release gives the same answers as an ordinary build, and each loads the other's saves.
 
-It also proves some of the package's claims again for your types of bin, so the first one takes up to about a minute for each type. Commit any proofs/found/ that it writes, to make that quicker on other machines.
-
 `must only panic explicitly` works in your program. `must not panic` asks more than the package promises, since its counters are checked at run time.
 
 ## Getting right answers
@@ -287,6 +285,6 @@ The prover can't follow `exp` and `ln`. It shows that the code works out the for
 - That saves from earlier versions load.
 - Which reason a load fails with, that `save` fails only for a bin that's too deep, and that a save doesn't grow with the proposals.
 - Other types of bin.
-- That a program which uses the package can be released, and then gives an ordinary build's answers. slow/releases.sh tries that in new projects, with each call and each kind of bin. It takes about five minutes, so run it by hand after a change. test/generic_guards.sh quickly finds any guard that such a release would reject. Neither tries an Int with a range for bins. With some ranges, such as 0 to 30, a program that pools can't yet be released (see REVIEWS.md).
+- That a program which uses the package can be released, and then gives an ordinary build's answers. slow/releases.sh tries that in new projects, with each call and each kind of bin. It takes about five minutes, so run it by hand after a change. test/generic_guards.sh and test/reproved_claims.sh quickly find any guard or claim of the package's that could stop such a release.
 
 The tests use a plain model of the tuner, its weights, the final run, both estimates and pooling, and problems whose exact answers are known. The longest walks are in test/, which `stet test --scripts` runs. Overflow of the counters is checked at run time.

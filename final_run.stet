@@ -115,7 +115,7 @@ pub fn estimates_from<Bin: Key + Copy + Owned>(
   least = bins.map(bin => weights.log_weight(bin)).min() else return Map()
   logs = counts.map((bin, count) => (bin, F64(count).ln() - (weights.log_weight(bin) - least)))
 
-  // So no bin is listed twice, which a user's release has to prove for their own type of bin.
+  // So no bin is listed twice.
   prove logs.map(pair => pair.0) == bins
   shares.from_logs(logs)
 }

@@ -128,6 +128,7 @@ pub fn Tuner.propose(edit self, to: Bin, random: F64, log_ratio: F64 = 0.0) -> B
   spec forces = log_ratio == F64.infinity()
   spec disrupts = discovers or forces
 
+  claim unreachable never called
   claim succeeds == acceptance.is_valid(random, log_ratio)
   claim (fails :random_out_of_range) == not (0.0 <= random <= 1.0)
   claim if fails { identical(self, before) }
@@ -224,6 +225,7 @@ pub fn Tuner.propose(edit self, to: Bin, random: F64, log_ratio: F64 = 0.0) -> B
 pub fn Tuner.add_bin(edit self, bin: Bin) {
   spec before = old self
 
+  claim unreachable never called
   claim if before.tallies.has(bin) {
     identical(self, before)
   } else {
@@ -255,6 +257,7 @@ pub fn Tuner.add_bin(edit self, bin: Bin) {
 pub fn Tuner.drop_bin(edit self, bin: Bin) -> Bool {
   spec before = old self
 
+  claim unreachable never called
   claim result == (before.bins().has(bin) and bin != before.current())
   claim if not result { identical(self, before) }
   claim identical(@options, before.options) and @proposals == before.proposals
@@ -348,6 +351,7 @@ inline fn Tuner.disrupt_test(edit self) {
 
 inline fn Tuner.visit_current(edit self) {
   @proposals += 1
+  if @inverse_step == 0 { unreachable() }
   edit tally = @tallies.value_at(@position)
   tally.penalty = Penalty.of(tally.penalty + penalties.of_step(@inverse_step)) else unreachable()
   tally.visits += 1
@@ -477,6 +481,8 @@ fn Tuner.largest_penalty(self) -> Penalty {
 
 // The bin that the walk is in.
 pub fn Tuner.current(self) -> Bin {
+  claim unreachable never called
+
   if @position >= @tallies.size { unreachable() }
   @tallies.key_at(@position)
 }
@@ -490,6 +496,8 @@ pub fn Tuner.visits(self, bin: Bin) -> Size { @tallies.get(bin)?.visits else 0 }
 // A bin's visits since the evenness test last restarted. If tuning doesn't settle, these show which
 // bins hold it up.
 pub fn Tuner.test_visits(self, bin: Bin) -> Size {
+  claim unreachable never called
+
   position = @tallies.position(bin) else return 0
   @histogram.counts.get(position) else unreachable()
 }

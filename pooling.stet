@@ -38,6 +38,7 @@ pub type Pool<Bin: Key + Copy + Owned> {
 
 // Pools the runs as they are now. Each needs the first one's weights, and no forced moves.
 pub fn Pool.new(runs: [FinalRun<Bin>]) -> Pool<Bin> fails CannotPool {
+  claim unreachable never called
   claim succeeds
     == (every run in runs { can_join(run, runs[0]) }
       and runs.sum(run => run.proposals) <= Size.largest())
@@ -112,15 +113,18 @@ fn fault_of<Bin: Key + Copy + Owned>(run: FinalRun<Bin>, first: FinalRun<Bin>) -
 }
 
 fn add_counts<Bin: Key + Copy + Owned>(edit totals: Map<Bin, Size>, counts: Map<Bin, Size>) {
-  proved require every bin, count in counts { (totals.get(bin) else 0) + count <= Size.largest() }
+  spec fits = every bin, count in counts { (old totals.get(bin) else 0) + count <= Size.largest() }
 
+  claim if fits { unreachable never called }
   claim every bin: Bin {
     (totals.get(bin) else 0) == ((old totals).get(bin) else 0) + (counts.get(bin) else 0)
       and totals.has(bin) == ((old totals).has(bin) or counts.has(bin))
   }
 
   for bin, count in counts {
-    invariant every later, added in _rest { (totals.get(later) else 0) + added <= Size.largest() }
+    invariant if fits {
+      every later, added in _rest { (totals.get(later) else 0) + added <= Size.largest() }
+    }
 
     edit total = totals.get_or_insert(bin, 0)
     total = Size.of(total + count) else unreachable()
@@ -133,11 +137,11 @@ fn with_errors<Bin: Key + Copy + Owned>(
   totals: Map<Bin, Size>,
   runs: [FinalRun<Bin>],
 ) -> Map<Bin, PooledEstimate> {
-  proved require estimates.keys() == totals.keys()
-  proved require every run in runs {
+  spec lists_every_bin = estimates.keys() == totals.keys() and every run in runs {
     every bin, _ in final_run.counts_of(run) { totals.has(bin) }
   }
 
+  claim if lists_every_bin { unreachable never called }
   claim every bin: Bin { result.has(bin) == estimates.has(bin) }
   claim has_shares_of(result, estimates, runs.count(run => run.proposals > 0))
 

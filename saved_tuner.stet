@@ -60,7 +60,7 @@ fn SavedTuner.to_tuner<Bin: Key + Copy + Owned>(self, bins: [Bin]) -> Tuner<Bin>
     proposals: @proposals,
     forced_moves: @forced_moves,
     tallies: try packing.join(bins, @tallies),
-    histogram: Histogram.resume(@test_visits),
+    histogram: try Histogram.resume(@test_visits),
     tours: try Tours.resume(@longest_tour, @tour_length, @is_missing_from_tour),
     position: @position,
     inverse_step: @inverse_step,
@@ -86,7 +86,7 @@ fn SavedTuner.has_sound_counts(self) -> Bool {
 // Each visit added a whole number of today's steps, and at most 1. The first bin started from 0,
 // unless a drop made it the first.
 fn SavedTuner.has_sound_penalties(self) -> Bool {
-  proved require @has_matching_sizes()
+  require @has_matching_sizes()
 
   claim result == @keeps_penalty_rules()
 
@@ -103,7 +103,7 @@ fn SavedTuner.has_sound_penalties(self) -> Bool {
 
 // The visits from before this test were enough for the passes so far, and this one hasn't passed.
 fn SavedTuner.has_sound_test(self) -> Bool {
-  proved require @has_matching_sizes() and @inverse_step > 0
+  require @has_matching_sizes() and @inverse_step > 0
 
   claim result == @keeps_test_rules()
 
@@ -120,7 +120,7 @@ fn SavedTuner.has_sound_test(self) -> Bool {
   // The last pass had the first bin in it, or else one that has been dropped.
   if @tallies[0].visits - @test_visits[0] + @dropped_visits < each_in_pass { return false }
 
-  var histogram = Histogram.resume(@test_visits)
+  var histogram = Histogram.resume(@test_visits) else return false
   not histogram.passes_test(@options.evenness_percent, max(@options.min_visits, @inverse_step))
 }
 
@@ -141,7 +141,7 @@ fn SavedTuner.has_room_for_disruptions(self) -> Bool {
 // Until one has been to every bin, the test can't have passed, and its visits are all in this tour.
 // Only the tours since the last drop count.
 fn SavedTuner.has_sound_tours(self) -> Bool {
-  proved require @has_matching_sizes()
+  require @has_matching_sizes()
 
   claim result == @keeps_tour_rules()
 
@@ -165,7 +165,7 @@ fn SavedTuner.has_sound_tours(self) -> Bool {
 }
 
 fn SavedTuner.had_last_visit_in_current_bin(self) -> Bool {
-  proved require @has_matching_sizes()
+  require @has_matching_sizes()
 
   if @proposals == 0 { return @position == 0 }
 

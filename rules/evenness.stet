@@ -33,14 +33,16 @@ pub fn Histogram.new() -> Histogram {
   Histogram { counts: [0], total: 0, visited: [], laggard: 0 }
 }
 
-// Goes on from saved counts. Its other fields only make the test faster, so they needn't be saved.
-pub fn Histogram.resume(take counts: List<Size>) -> Histogram {
-  proved require counts.size > 0 and counts.sum() <= Size.largest()
+// Goes on from saved counts, or returns none if there are none or their total can't be counted. Its
+// other fields only make the test faster, so they needn't be saved.
+pub fn Histogram.resume(take counts: List<Size>) -> Histogram? {
+  claim (result is not none) == (old counts.size > 0 and old counts.sum() <= Size.largest())
+  claim if result is some(histogram) { histogram.counts == old counts }
 
-  claim result.counts == old counts
-
+  if counts.is_empty() { return none }
+  total = try Size.of(counts.sum(count => i128(count)))
   visited = List.filled_by(counts.size, bin => Size(bin)).filter(bin => counts[bin] > 0)
-  Histogram { total: counts.sum(), counts, visited, laggard: 0 }
+  Histogram { total, counts, visited, laggard: 0 }
 }
 
 pub fn Histogram.add_bin(edit self) {

@@ -1,12 +1,13 @@
-// A user's release proves each guard in this package's generic functions again, for their type of
-// bin. For that it only uses types, `where` clauses and the short parts of claims, such as a list's
-// size. So if a guard needs any other claim, test its condition, and write `else unreachable()`.
+// Keeps the package from stopping a user's release, whatever their type of bin. A release proves
+// two things again for that type, and a proof that's found for one type may not be for another:
+// - Each `proved require` that the program can reach, with every claim that it rests on. So the
+//   package has none. Write `claim if condition { … }`, or a plain `require`.
+// - Each guard in a generic function. For that it only uses types, `where` clauses and the short
+//   parts of claims, such as a list's size. So if a guard needs any other claim, test its
+//   condition, and write `else unreachable()`.
 
 must only panic explicitly
 
-// Each call has to be proved never to happen, and any claim can help with that.
-pub fn unreachable() -> never {
-  proved require false
-
-  never
-}
+// Code that leads here says `claim unreachable never called`. That's proved in this package, with
+// the help of any claim, and a user's release doesn't need it.
+pub fn unreachable() -> never { panic("flatwalk's own numbers contradict each other") }

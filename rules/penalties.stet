@@ -14,9 +14,9 @@ const whole_floats = 1 << 53
 
 // The penalty of 1 / `inverse_step`, exactly.
 pub fn of_step(inverse_step: Size) -> Size {
-  proved require inverse_step.is_power_of_two()
+  require inverse_step > 0
 
-  claim result > 0 and result * inverse_step == one
+  claim if inverse_step.is_power_of_two() { result > 0 and result * inverse_step == one }
 
   one / inverse_step
 }

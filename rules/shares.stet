@@ -11,10 +11,10 @@ pub data Estimate {
 }
 
 pub fn from_logs<Bin: Key + Copy + Owned>(logs: [(Bin, F64)]) -> Map<Bin, Estimate> {
-  proved require logs.all_distinct(pair => pair.0)
-
-  claim result.keys() == logs.map(pair => pair.0)
-  claim are_from_logs(result.values(), logs.map(pair => pair.1))
+  claim if logs.all_distinct(pair => pair.0) {
+    result.keys() == logs.map(pair => pair.0)
+      and are_from_logs(result.values(), logs.map(pair => pair.1))
+  }
 
   // Measuring from the largest log keeps `exp` from overflowing.
   largest = logs.map(((_, log)) => log).max() else return Map()
