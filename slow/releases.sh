@@ -123,6 +123,15 @@ release_pooling_records eight_bools '[Bool; 8]' '[false; 8]' '[true; 8]' \
   '[true, false, false, false, false, false, false, false]'
 release_pooling_records two_texts '[Text; 2]' '["a", "b"]' '["b", "a"]' '["", "x"]'
 
+# A claim in the program mustn't make a difference, even if it has nothing to do with the package.
+release_pooling own_claim 'type Bin = Int where it % 2 == 0
+
+pub fn half(n: Size) -> Int {
+  claim result <= n
+
+  n / 2
+}' 2 0 4
+
 # Releases a program that makes the calls $2 for each bin after that.
 release_calls() {
   new_project "$1" <<END
