@@ -187,4 +187,15 @@ bins+=(
 )
 release_calls every_call "$(cat "$given/calls.txt")" "${bins[@]}"
 
+# The same again, once the program has a claim: one more bin is a record that has one.
+cat >> src/main.stet <<END
+
+type Sorted is Bytes { low: Int, high: Int }
+  claim @low <= @high
+END
+sed -i 's/^fn main() {$/&\n  call(Sorted { low: 1, high: 2 })/' src/main.stet
+quietly stet accept
+release
+tmp/main | expect_output
+
 echo "Every program was released, and gave the right answers."

@@ -8,9 +8,13 @@ set -euo pipefail
 sources=$(ls *.stet rules/*.stet | grep -vx proved.stet)
 
 awk '
-  /^ *proved require / {
-    print FILENAME ":" FNR ": a release proves this `proved require` again, for its own type of bin."
+  function report(what) {
+    print FILENAME ":" FNR ": a release proves " what " again, for its own type of bin."
     status = 1
   }
+
+  /^[a-z]/ { in_generic_type = /^((pub|internal) )?(type|data) [A-Za-z0-9]+</ }
+  /^ *proved require / { report("this `proved require`") }
+  in_generic_type && /^ *claim / && !/claim every (pub )?method / { report("this claim on a type") }
   END { exit status }
 ' $sources
