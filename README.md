@@ -156,7 +156,9 @@ Run `stet release` in your project, and ship out/main, with licenses.txt if it w
 1. If it uses files, run `stet needs src/main.stet --fix`, which allows them in your package.stet.
 2. If a type of yours `is Bytes`, such as a bin or `Job`, run `stet accept`, and commit saved/. Do that again whenever you change the type.
 
-A release gives the same answers as an ordinary build, and each loads the other's saves.
+A release gives the same answers as an ordinary build, and each loads the other's saves. It takes any type of bin that an ordinary build does, since it needs none of the package's claims to be proved for that type.
+
+That changes only if a proof of your own relies on one of those claims. Your release then proves it again for your type of bin, which can be slow or fail. Some of them are only about a tuner, a final run or weights for which `is_valid()` holds. That's true of every one, but your proof has to carry the fact from where it was made.
 
 `must only panic explicitly` works in your program. `must not panic` asks more than the package promises, since its counters are checked at run time.
 

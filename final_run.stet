@@ -18,14 +18,23 @@ pub type FinalRun<Bin: Key + Copy + Owned> {
   bin: Bin,
   counts: Map<Bin, Size>,
 }
-  claim @proposals == @counts.values().sum()
-  claim every _, count in @counts { count > 0 }
-  claim @forced_moves <= @proposals
-  claim @proposals == 0 or @counts.has(@bin)
+  claim every pub method {
+    if (old self).is_valid() { @is_valid() }
+  }
   claim every pub method { identical(@weights, old @weights) }
+
+// True of every run, since `new` and `load` make it so, and each method keeps it so.
+pub spec fn FinalRun.is_valid(self) -> Bool {
+  @weights.is_valid()
+    and @proposals == @counts.values().sum()
+    and every _, count in @counts { count > 0 }
+    and @forced_moves <= @proposals
+    and (@proposals == 0 or @counts.has(@bin))
+}
 
 // Starts a run for a walk that's in the bin `start`.
 pub fn FinalRun.new(weights: Weights<Bin>, start: Bin) -> FinalRun<Bin> {
+  claim if weights.is_valid() { result.is_valid() }
   claim identical(result.weights, weights) and result.current() == start and result.proposals == 0
   claim result.forced_moves == 0
   claim every bin: Bin { result.visits(bin) == 0 }
@@ -64,7 +73,9 @@ pub fn FinalRun.propose(edit self, to: Bin, random: F64, log_ratio: F64 = 0.0) -
   claim if succeeds and log_ratio == F64.infinity() { result }
 
   // They never keep the walk from a bin that's at least as rare as the one that it's in.
-  claim if succeeds and weight_to >= weight_from and log_ratio >= 0.0 { result }
+  claim if before.is_valid() and succeeds and weight_to >= weight_from and log_ratio >= 0.0 {
+    result
+  }
 
   is_accepted = @weights.accepts(@bin, to, random, log_ratio)
   if is_accepted { @bin = to }
@@ -82,7 +93,9 @@ pub fn FinalRun.visits(self, bin: Bin) -> Size { @counts.get(bin) else 0 }
 
 // How common each bin naturally is, judging by this run alone. A bin with no visits is left out.
 pub fn FinalRun.estimates(self) -> Map<Bin, Estimate> {
-  claim every bin: Bin { result.has(bin) == (@visits(bin) > 0) }
+  claim if @is_valid() {
+    every bin: Bin { result.has(bin) == (@visits(bin) > 0) }
+  }
 
   // Each share is in proportion to the bin's visits divided by its weight.
   claim {
@@ -153,8 +166,9 @@ fn FinalRun.to_saved(self) -> SavedRun {
 
 // Returns none if the save contradicts itself.
 fn SavedRun.to_run<Bin: Key + Copy + Owned>(self, bins: [List<Bin>]) -> FinalRun<Bin>? {
+  claim if result is some(loaded) { loaded.is_valid() }
   claim every run: FinalRun<Bin> {
-    if run.saved_bins() == bins and identical(run.to_saved(), self) {
+    if run.is_valid() and run.saved_bins() == bins and identical(run.to_saved(), self) {
       result is some(loaded) and is_copy(loaded, run)
     }
   }

@@ -71,24 +71,27 @@ pub type Tuner<Bin: Key + Copy + Owned> {
   // This is empty if there has been neither.
   tallies_at_cutoff: ProofOnly<Map<Bin, Tally>>,
 }
-  claim @histogram.counts.size == @tallies.size and @position < @tallies.size
-  claim @tours.waits.size == @tallies.size
-  claim every position in 0..@tallies.size {
-    @tours.under_way.has(position) or @has_gone_unvisited(position, @tours.under_way.size)
+  claim every pub method {
+    if (old self).is_valid() { @is_valid() }
   }
-  claim @proposals == @dropped_visits + @tallies.values().sum(tally => tally.visits)
-  // However long the walk idles, the step is never less than 1 / (proposals + 1).
-  claim 1 <= @inverse_step <= 1 + @proposals - @histogram.counts.sum()
-  // These keep each step exact, and each penalty from overflowing.
-  claim @inverse_step.is_power_of_two()
-  claim every _, tally in @tallies { tally.penalty <= @proposals * penalties.one }
-  // No visit from before the cutoff counts toward the test that's under way, or toward a pass that
-  // can settle tuning.
-  claim every bin: Bin { @test_visits(bin) <= @visits_since_cutoff(bin) }
-  claim if @has_passed_since_disruption { @has_enough_visits_since_cutoff() }
+  claim every pub method {
+    if (old self).is_valid() { unreachable never called }
+  }
+
+// True of every tuner, since `new` and `load` make it so, and each method keeps it so.
+pub spec fn Tuner.is_valid(self) -> Bool {
+  @has_place_for_each_bin()
+    and @tour_awaits_only_unvisited_bins()
+    and @visits_add_up()
+    and @has_sound_step()
+    and @has_bounded_penalties()
+    and @tests_only_visits_since_cutoff()
+    and if @has_passed_since_disruption { @has_enough_visits_since_cutoff() }
+}
 
 // Starts tuning a walk that's in the bin `start`, with a step of 1.
 pub fn Tuner.new(start: Bin, options: Options = Options {}) -> Tuner<Bin> {
+  claim result.is_valid()
   claim result.current() == start and result.proposals == 0 and result.inverse_step == 1
   claim identical(result.options, options) and not result.has_passed_since_disruption
   claim result.bins() == [start] and result.visits(start) == 0 and result.test_visits(start) == 0
@@ -124,11 +127,11 @@ pub fn Tuner.new(start: Bin, options: Options = Options {}) -> Tuner<Bin> {
 pub fn Tuner.propose(edit self, to: Bin, random: F64, log_ratio: F64 = 0.0) -> Bool
     fails InvalidProposal {
   spec before = old self
+  spec was_valid = before.is_valid()
   spec discovers = not before.tallies.has(to) and log_ratio != -F64.infinity()
   spec forces = log_ratio == F64.infinity()
   spec disrupts = discovers or forces
 
-  claim unreachable never called
   claim succeeds == acceptance.is_valid(random, log_ratio)
   claim (fails :random_out_of_range) == not (0.0 <= random <= 1.0)
   claim if fails { identical(self, before) }
@@ -145,10 +148,10 @@ pub fn Tuner.propose(edit self, to: Bin, random: F64, log_ratio: F64 = 0.0) -> B
 
   claim if succeeds { @forced_moves == before.forced_moves + Int(forces) }
   claim if succeeds { @has_one_more_visit_than(before) }
-  claim if succeeds { @has_one_more_penalty_than(before) }
-  claim if succeeds { @has_tested_visit(before, disrupts) }
-  claim if succeeds { @has_waited_one_more_than(before) }
-  claim if succeeds {
+  claim if was_valid and succeeds { @has_one_more_penalty_than(before) }
+  claim if was_valid and succeeds { @has_tested_visit(before, disrupts) }
+  claim if was_valid and succeeds { @has_waited_one_more_than(before) }
+  claim if was_valid and succeeds {
     @tours.has_extended_tour(before.tours, @position, @bins().size)
       and @longest_tour() == @tours.longest
   }
@@ -167,7 +170,7 @@ pub fn Tuner.propose(edit self, to: Bin, random: F64, log_ratio: F64 = 0.0) -> B
   }
 
   // The counts that a user sees are those since the test last restarted.
-  claim if succeeds {
+  claim if was_valid and succeeds {
     every bin: Bin {
       earlier = if disrupts { 0 } else { before.test_visits(bin) }
       has_passed = @inverse_step > before.inverse_step
@@ -176,22 +179,22 @@ pub fn Tuner.propose(edit self, to: Bin, random: F64, log_ratio: F64 = 0.0) -> B
   }
 
   // However long tuning has gone on, and however fine the step, a visit is never lost to rounding.
-  claim if succeeds {
+  claim if was_valid and succeeds {
     @penalty_or_guess(@current()) > before.penalty_or_guess(@current())
   }
 
   // The longest tour delays settling, so it only grows while a bin goes unvisited for that long.
-  claim if @longest_tour() > before.longest_tour() {
+  claim if was_valid and @longest_tour() > before.longest_tour() {
     any position in 0..before.tallies.size {
       before.has_gone_unvisited(position, @longest_tour() - 1)
     }
   }
 
-  claim if succeeds and @inverse_step == before.inverse_step {
+  claim if was_valid and succeeds and @inverse_step == before.inverse_step {
     @is_settled() == (before.is_settled() and not disrupts and @is_step_fine_enough())
   }
 
-  claim if succeeds {
+  claim if was_valid and succeeds {
     log_bias =
       penalties.difference(before.penalty_or_guess(before.current()), before.penalty_or_guess(to))
     if log_ratio == -F64.infinity() {
@@ -201,7 +204,9 @@ pub fn Tuner.propose(edit self, to: Bin, random: F64, log_ratio: F64 = 0.0) -> B
     }
   }
 
-  prove any position in 0..@tallies.size { @has_gone_unvisited(position, @tours.under_way.size) }
+  prove if was_valid {
+    any position in 0..@tallies.size { @has_gone_unvisited(position, @tours.under_way.size) }
+  }
 
   acceptance.validate(random, log_ratio)
   if acceptance.is_forced(log_ratio) { @record_forced_move() }
@@ -215,8 +220,26 @@ pub fn Tuner.propose(edit self, to: Bin, random: F64, log_ratio: F64 = 0.0) -> B
   if is_accepted { @position = target }
 
   @visit_current()
+  prove if was_valid { @has_place_for_each_bin() and @visits_add_up() }
+  prove if was_valid { @histogram.counts == @judged_visits(before, disrupts) }
+  prove if was_valid { @has_sound_step() }
+  prove if was_valid {
+    every bin: Bin {
+      earlier = if disrupts { 0 } else { before.test_visits(bin) }
+      @test_visits(bin) == earlier + Int(bin == @current())
+    }
+  }
+
+  prove if was_valid { @tests_only_visits_since_cutoff() }
+  prove if was_valid and @has_passed_since_disruption { @has_enough_visits_since_cutoff() }
+
   @shrink_step_if_even()
   prove @longest_tour() == max(before.longest_tour(), before.tours.under_way.size + 1)
+  prove if was_valid { @tour_awaits_only_unvisited_bins() }
+  prove if was_valid { @has_sound_step() }
+  prove if was_valid { @has_bounded_penalties() }
+  prove if was_valid { @tests_only_visits_since_cutoff() }
+  prove if was_valid and @has_passed_since_disruption { @has_enough_visits_since_cutoff() }
   is_accepted
 }
 
@@ -225,10 +248,9 @@ pub fn Tuner.propose(edit self, to: Bin, random: F64, log_ratio: F64 = 0.0) -> B
 pub fn Tuner.add_bin(edit self, bin: Bin) {
   spec before = old self
 
-  claim unreachable never called
   claim if before.tallies.has(bin) {
     identical(self, before)
-  } else {
+  } else if before.is_valid() {
     @bins() == before.bins() + [bin]
       and not @is_settled()
       and not @has_passed_since_disruption
@@ -237,13 +259,15 @@ pub fn Tuner.add_bin(edit self, bin: Bin) {
   }
 
   claim identical(@options, before.options) and @proposals == before.proposals
-  claim @forced_moves == before.forced_moves
-  claim @inverse_step == before.inverse_step and @current() == before.current()
+  claim @forced_moves == before.forced_moves and @inverse_step == before.inverse_step
+  claim if before.is_valid() { @current() == before.current() }
   claim @longest_tour() == before.longest_tour() and @tours.under_way == before.tours.under_way
-  claim every other: Bin {
-    @visits(other) == before.visits(other)
-      and @visits_since_cutoff(other) == before.visits_since_cutoff(other)
-      and identical(@penalty_or_guess(other), before.penalty_or_guess(other))
+  claim if before.is_valid() {
+    every other: Bin {
+      @visits(other) == before.visits(other)
+        and @visits_since_cutoff(other) == before.visits_since_cutoff(other)
+        and identical(@penalty_or_guess(other), before.penalty_or_guess(other))
+    }
   }
 
   _ = @find_or_discover(bin)
@@ -256,17 +280,22 @@ pub fn Tuner.add_bin(edit self, bin: Bin) {
 // refused move has to count for that bin. It takes time in proportion to the known bins.
 pub fn Tuner.drop_bin(edit self, bin: Bin) -> Bool {
   spec before = old self
+  spec was_valid = before.is_valid()
 
-  claim unreachable never called
-  claim result == (before.bins().has(bin) and bin != before.current())
+  claim if was_valid {
+    result == (before.bins().has(bin) and bin != before.current())
+  }
+
   claim if not result { identical(self, before) }
   claim identical(@options, before.options) and @proposals == before.proposals
-  claim @forced_moves == before.forced_moves
-  claim @inverse_step == before.inverse_step and @current() == before.current()
-  claim every other: Bin {
-    other == bin
-      or (@visits(other) == before.visits(other)
-        and identical(@penalty_or_guess(other), before.penalty_or_guess(other)))
+  claim @forced_moves == before.forced_moves and @inverse_step == before.inverse_step
+  claim if was_valid { @current() == before.current() }
+  claim if was_valid {
+    every other: Bin {
+      other == bin
+        or (@visits(other) == before.visits(other)
+          and identical(@penalty_or_guess(other), before.penalty_or_guess(other)))
+    }
   }
 
   claim if result {
@@ -282,11 +311,11 @@ pub fn Tuner.drop_bin(edit self, bin: Bin) -> Bool {
   }
 
   // The test and the tours have a place for each bin that's left, and for no other.
-  claim if result {
+  claim if was_valid and result {
     @histogram.counts.size == before.bins().size - 1 and @tours.waits.size == before.bins().size - 1
   }
 
-  claim if result {
+  claim if was_valid and result {
     not @is_settled()
       and not @has_passed_since_disruption
       and @longest_tour() == 0
@@ -309,6 +338,7 @@ pub fn Tuner.drop_bin(edit self, bin: Bin) -> Bool {
 
   prove @tallies.keys() == before.bins().without(position)
   prove identical(@tallies.values(), before.tallies.values().without(position))
+  prove if was_valid { @visits_add_up() }
   proof filter_drops_one(before.bins(), position, other => other != bin)
   @tallies_at_cutoff = proof_only(@tallies)
   if position < @position { @position -= 1 }
@@ -372,7 +402,7 @@ inline fn Tuner.shrink_step_if_even(edit self) {
 
 // The penalty that the next visit adds to its bin.
 pub fn Tuner.step(self) -> F64 {
-  claim 0.0 < result <= 1.0 and result == 1.0 / F64(@inverse_step)
+  claim if @is_valid() { 0.0 < result <= 1.0 and result == 1.0 / F64(@inverse_step) }
 
   1.0 / F64(@inverse_step)
 }
@@ -386,12 +416,12 @@ pub fn Tuner.is_settled(self) -> Bool {
     == (@has_passed_since_disruption and @step() <= @options.final_step and @is_step_fine_enough())
 
   // No bin has been waiting for long enough to raise the mean penalty by over 0.08, at this step.
-  claim if result {
+  claim if @is_valid() and result {
     every wait in @tours.waits { 100 * wait <= 8 * @tallies.size * @inverse_step }
   }
 
   // A walk can't settle on the strength of where its forced moves put it.
-  claim if result { @has_enough_visits_since_cutoff() }
+  claim if @is_valid() and result { @has_enough_visits_since_cutoff() }
 
   @has_passed_since_disruption
     and @step() <= @options.final_step
@@ -422,14 +452,16 @@ pub fn Tuner.estimates(self) -> Map<Bin, Estimate> {
     logs.map(pair => pair.1),
     bins.map(bin => penalties.difference(@penalty_or_guess(bin), largest)),
   )
+  prove logs.all_distinct(pair => pair.0)
   shares.from_logs(logs)
 }
 
 // Returns weights for a final run, which further tuning doesn't affect. The commonest bin has a log
 // weight of 0, and rarer ones have more. Until tuning is settled, they can trap a run in one bin.
 pub fn Tuner.freeze(self) -> Weights<Bin> {
-  claim never panics
-  claim result.log_weights.keys() == @bins()
+  claim never panics except [unreachable]
+  claim if @is_valid() { unreachable never called }
+  claim result.is_valid() and result.log_weights.keys() == @bins()
 
   // Each log weight is how far the bin's penalty is below the largest.
   claim any _, commonest in @tallies {
@@ -476,12 +508,12 @@ fn Tuner.largest_penalty(self) -> Penalty {
   claim every _, tally in @tallies { tally.penalty <= result }
   claim any _, tally in @tallies { tally.penalty == result }
 
-  @tallies.map((_, tally) => tally.penalty).max() else panic("a tuner always has a bin")
+  @tallies.map((_, tally) => tally.penalty).max() else unreachable()
 }
 
 // The bin that the walk is in.
 pub fn Tuner.current(self) -> Bin {
-  claim unreachable never called
+  claim if @is_valid() { unreachable never called }
 
   if @position >= @tallies.size { unreachable() }
   @tallies.key_at(@position)
@@ -496,7 +528,7 @@ pub fn Tuner.visits(self, bin: Bin) -> Size { @tallies.get(bin)?.visits else 0 }
 // A bin's visits since the evenness test last restarted. If tuning doesn't settle, these show which
 // bins hold it up.
 pub fn Tuner.test_visits(self, bin: Bin) -> Size {
-  claim unreachable never called
+  claim if @is_valid() { unreachable never called }
 
   position = @tallies.position(bin) else return 0
   @histogram.counts.get(position) else unreachable()
@@ -525,6 +557,38 @@ pub fn Tuner.load<Bin: Key + Copy + Owned + Bytes<Anywhere>>(save: [u8]) -> Tune
 }
 
 // The claims above are written in these terms.
+
+spec fn Tuner.has_place_for_each_bin(self) -> Bool {
+  @histogram.counts.size == @tallies.size
+    and @tours.waits.size == @tallies.size
+    and @position < @tallies.size
+}
+
+spec fn Tuner.tour_awaits_only_unvisited_bins(self) -> Bool {
+  every position in 0..@tallies.size {
+    @tours.under_way.has(position) or @has_gone_unvisited(position, @tours.under_way.size)
+  }
+}
+
+spec fn Tuner.visits_add_up(self) -> Bool {
+  @proposals == @dropped_visits + @tallies.values().sum(tally => tally.visits)
+}
+
+// However long the walk idles, the step is never less than 1 / (proposals + 1). A power of two
+// keeps it exact.
+spec fn Tuner.has_sound_step(self) -> Bool {
+  1 <= @inverse_step <= 1 + @proposals - @histogram.counts.sum() and @inverse_step.is_power_of_two()
+}
+
+// This keeps each penalty from overflowing.
+spec fn Tuner.has_bounded_penalties(self) -> Bool {
+  every _, tally in @tallies { tally.penalty <= @proposals * penalties.one }
+}
+
+// No visit from before the cutoff counts toward the test that's under way.
+spec fn Tuner.tests_only_visits_since_cutoff(self) -> Bool {
+  every bin: Bin { @test_visits(bin) <= @visits_since_cutoff(bin) }
+}
 
 // A bin that isn't known yet would start level with the current one.
 spec fn Tuner.penalty_or_guess(self, bin: Bin) -> Penalty {
@@ -579,17 +643,20 @@ spec fn Tuner.is_step_fine_enough(self) -> Bool {
 // The test has judged the visits so far, or only the latest after a discovery or a forced move. If
 // they were even, the step has halved and the test has restarted. Otherwise the step is the same.
 spec fn Tuner.has_tested_visit(self, before: Tuner<Bin>, disrupts: Bool) -> Bool {
-  judged = range_list(0, @tallies.size).map(position => {
-    earlier = if disrupts { 0 } else { before.histogram.counts.get(position) else 0 }
-    earlier + Int(position == @position)
-  })
-
+  judged = @judged_visits(before, disrupts)
   min_visits = max(@options.min_visits, before.inverse_step)
   if evenness.is_even(judged, @options.evenness_percent, min_visits) {
     @inverse_step == 2 * before.inverse_step and every count in @histogram.counts { count == 0 }
   } else {
     @inverse_step == before.inverse_step and @histogram.counts == judged
   }
+}
+
+spec fn Tuner.judged_visits(self, before: Tuner<Bin>, disrupts: Bool) -> [Int] {
+  range_list(0, @tallies.size).map(position => {
+    earlier = if disrupts { 0 } else { before.histogram.counts.get(position) else 0 }
+    earlier + Int(position == @position)
+  })
 }
 
 proof fn filter_drops_one<T: Exact>(items: [T], at: Int, keeps: fn(T) -> Bool) {

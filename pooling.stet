@@ -38,7 +38,9 @@ pub type Pool<Bin: Key + Copy + Owned> {
 
 // Pools the runs as they are now. Each needs the first one's weights, and no forced moves.
 pub fn Pool.new(runs: [FinalRun<Bin>]) -> Pool<Bin> fails CannotPool {
-  claim unreachable never called
+  spec are_valid = every run in runs { run.is_valid() }
+
+  claim if are_valid { unreachable never called }
   claim succeeds
     == (every run in runs { can_join(run, runs[0]) }
       and runs.sum(run => run.proposals) <= Size.largest())
@@ -48,7 +50,7 @@ pub fn Pool.new(runs: [FinalRun<Bin>]) -> Pool<Bin> fails CannotPool {
     every bin: Bin { result.visits(bin) == runs.sum(run => run.visits(bin)) }
   }
 
-  claim if succeeds {
+  claim if are_valid and succeeds {
     every bin: Bin { result.estimates().has(bin) == (result.visits(bin) > 0) }
   }
 
@@ -59,7 +61,7 @@ pub fn Pool.new(runs: [FinalRun<Bin>]) -> Pool<Bin> fails CannotPool {
   }
 
   // No visit is divided by a weight that it wasn't made under, even if its bin isn't listed.
-  claim if succeeds {
+  claim if are_valid and succeeds {
     every run in runs {
       every bin: Bin {
         run.weights.log_weight(bin) == runs[0].weights.log_weight(bin)
@@ -81,8 +83,10 @@ pub fn Pool.new(runs: [FinalRun<Bin>]) -> Pool<Bin> fails CannotPool {
   }
 
   prove every run in runs { can_join(run, first) }
-  prove every run in runs {
-    run.weights.least_log_weight == first.weights.least_log_weight
+  prove if are_valid {
+    every run in runs {
+      run.weights.least_log_weight == first.weights.least_log_weight
+    }
   }
 
   var proposals: Size = 0, counts = Map<Bin, Size>()
@@ -92,8 +96,14 @@ pub fn Pool.new(runs: [FinalRun<Bin>]) -> Pool<Bin> fails CannotPool {
       (counts.get(bin) else 0) == runs[..position].sum(earlier => earlier.visits(bin))
     }
 
-    invariant every bin: Bin { (counts.get(bin) else 0) <= proposals }
-    invariant every _, count in counts { count > 0 }
+    invariant if are_valid {
+      every bin: Bin { (counts.get(bin) else 0) <= proposals }
+    }
+
+    invariant if are_valid {
+      every _, count in counts { count > 0 }
+    }
+
     invariant every earlier in runs[..position] {
       every bin, _ in final_run.counts_of(earlier) { counts.has(bin) }
     }

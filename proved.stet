@@ -64,16 +64,16 @@ fn load_tuner<Bin: Key + Copy + Owned + Bytes<Anywhere>>(save: [u8]) -> Tuner<Bi
 
 fn load_run<Bin: Key + Copy + Owned + Bytes<Anywhere>>(save: [u8]) -> FinalRun<Bin> {
   claim never panics
-  claim if succeeds { envelope.is_intact(:final_run, save) }
+  claim if succeeds { envelope.is_intact(:final_run, save) and result.is_valid() }
 
   FinalRun<Bin>.load(save)
 }
 
 // Every final run's save loads as the very same value.
 fn reload_run<Bin: Key + Copy + Owned + Bytes<Anywhere>>(run: FinalRun<Bin>) -> FinalRun<Bin> {
-  claim (fails TooDeep {}) or (succeeds and identical(result, run))
+  claim if run.is_valid() { (fails TooDeep {}) or (succeeds and identical(result, run)) }
 
   loaded = FinalRun<Bin>.load(run.save())
-  proof final_run.copies_are_identical(loaded, run)
+  proof if run.is_valid() { final_run.copies_are_identical(loaded, run) }
   loaded
 }

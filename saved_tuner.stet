@@ -44,6 +44,7 @@ internal fn Tuner.to_saved(self) -> SavedTuner {
 fn SavedTuner.to_tuner<Bin: Key + Copy + Owned>(self, bins: [Bin]) -> Tuner<Bin>? {
   claim (result is not none)
     == (@is_sound() and bins.size == @tallies.size and bins.all_distinct(bin => bin))
+  claim if result is some(tuner) { tuner.is_valid() }
   claim if result is some(tuner) { identical(tuner.to_saved(), self) and tuner.bins() == bins }
 
   is_consistent = @has_matching_sizes()

@@ -14,15 +14,16 @@ internal fn adding_stays_sound<Bin: Key + Copy + Owned>(edit tuner: Tuner<Bin>, 
   claim if (old tuner).has_sound_save() { tuner.has_sound_save() }
   claim if (old tuner).tallies.has(bin) {
     identical(tuner, old tuner)
-  } else {
-    tuner.bins() == (old tuner).bins() + [bin]
+  } else if (old tuner).is_valid() {
+    tuner.is_valid()
+      and tuner.bins() == (old tuner).bins() + [bin]
       and tuner.to_saved().has_added((old tuner).to_saved())
   }
 
   before = tuner.to_saved()
   tuner.add_bin(bin)
   after = tuner.to_saved()
-  prove if not (old tuner).tallies.has(bin) { after.has_added(before) }
+  prove if (old tuner).is_valid() and not (old tuner).tallies.has(bin) { after.has_added(before) }
   prove if before.is_sound() and after.has_added(before) { after.is_sound() } by {
     adding_keeps_rules(before, after)
   }
@@ -36,19 +37,23 @@ internal fn dropping_stays_sound<Bin: Key + Copy + Owned>(
   spec at = earlier.tallies.position(bin) else 0
 
   claim if earlier.has_sound_save() { tuner.has_sound_save() }
-  claim result == (earlier.tallies.has(bin) and bin != earlier.current())
-  claim if result {
-    tuner.bins() == earlier.bins().without(at)
-      and tuner.to_saved().has_dropped(earlier.to_saved(), at)
-  } else {
+  claim if earlier.is_valid() {
+    result == (earlier.tallies.has(bin) and bin != earlier.current())
+  }
+
+  claim if not result {
     identical(tuner, earlier)
+  } else if earlier.is_valid() {
+    tuner.is_valid()
+      and tuner.bins() == earlier.bins().without(at)
+      and tuner.to_saved().has_dropped(earlier.to_saved(), at)
   }
 
   before = tuner.to_saved()
   was_dropped = tuner.drop_bin(bin)
   after = tuner.to_saved()
-  prove if was_dropped { after.has_dropped(before, at) }
-  prove if before.is_sound() and was_dropped { after.is_sound() } by {
+  prove if earlier.is_valid() and was_dropped { after.has_dropped(before, at) }
+  prove if earlier.has_sound_save() and was_dropped { after.is_sound() } by {
     dropping_keeps_rules(before, after, at)
   }
 
@@ -68,7 +73,7 @@ internal fn proposing_stays_sound<Bin: Key + Copy + Owned>(
   is_accepted = propose_to(edit tuner, to, random, log_ratio)
   after = tuner.to_saved()
   prove tours.is_possible(tuner.tours.longest, tuner.tours.length, tuner.tours.is_missing)
-  prove if before.is_sound() { after.is_sound() } by {
+  prove if (old tuner).has_sound_save() { after.is_sound() } by {
     visit_keeps_penalty_rules(before, after, disrupts)
     visit_keeps_test_rules(before, after, disrupts)
     visit_keeps_disruption_rule(before, after, disrupts)
@@ -139,7 +144,10 @@ internal proof fn twins_answer_alike<Bin: Key + Copy + Owned>(
   claim a.step() == b.step() and a.is_settled() == b.is_settled()
   claim a.visits(bin) == b.visits(bin) and a.test_visits(bin) == b.test_visits(bin)
   claim a.penalty(bin) == b.penalty(bin)
-  claim a.freeze().log_weight(bin) == b.freeze().log_weight(bin)
+  claim if a.freeze() returns a_weights and b.freeze() returns b_weights {
+    a_weights.log_weight(bin) == b_weights.log_weight(bin)
+  }
+
   claim identical(a.estimates().entry_list(), b.estimates().entry_list())
 
   twins_have_same_tallies(a, b)
@@ -159,63 +167,73 @@ fn propose_to<Bin: Key + Copy + Owned>(
   log_ratio: F64,
 ) -> Bool fails InvalidProposal {
   spec before = old tuner
+  spec was_valid = before.is_valid()
   spec disrupts = before.is_disrupted_by(to, log_ratio)
 
   claim if fails { identical(tuner, before) }
   claim succeeds == acceptance.is_valid(random, log_ratio)
-  claim if succeeds { tuner.has_moved(before, to, random, log_ratio, result) }
+  claim if was_valid and succeeds {
+    tuner.is_valid() and tuner.has_moved(before, to, random, log_ratio, result)
+  }
+
   claim if succeeds {
     tuner.forced_moves == before.forced_moves + Int(log_ratio == F64.infinity())
   }
 
-  claim if succeeds { tuner.to_saved().has_tallied_visit(before.to_saved()) }
-  claim if succeeds {
+  claim if was_valid and succeeds { tuner.to_saved().has_tallied_visit(before.to_saved()) }
+  claim if was_valid and succeeds {
     tuner.to_saved().has_tested_visit(before.to_saved(), disrupts)
   }
 
-  claim if succeeds { tuner.to_saved().has_toured_visit(before.to_saved()) }
-  claim if succeeds { tuner.to_saved().follows(before.to_saved(), disrupts) }
+  claim if was_valid and succeeds { tuner.to_saved().has_toured_visit(before.to_saved()) }
+  claim if was_valid and succeeds { tuner.to_saved().follows(before.to_saved(), disrupts) }
 
   is_accepted = tuner.propose(to, random, log_ratio)
 
-  // These two steps keep the search short, since `propose` speaks of bins, and a save of positions.
-  prove every at in 0..tuner.tallies.size {
-    bin = tuner.tallies.key_at(at)
-    identical(tuner.tallies.get(bin), some(tuner.tallies.values()[at]))
-      and (bin == tuner.current()) == (at == tuner.position)
-  }
+  proof if was_valid {
+    // These two steps keep the search short, since `propose` speaks of bins, and a save of
+    // positions.
+    prove every at in 0..tuner.tallies.size {
+      bin = tuner.tallies.key_at(at)
+      identical(tuner.tallies.get(bin), some(tuner.tallies.values()[at]))
+        and (bin == tuner.current()) == (at == tuner.position)
+    }
 
-  prove every at in 0..tuner.tallies.size {
-    identical(before.tallies.get(tuner.tallies.key_at(at)), before.tallies.values().get(at))
-  }
+    prove every at in 0..tuner.tallies.size {
+      identical(before.tallies.get(tuner.tallies.key_at(at)), before.tallies.values().get(at))
+    }
 
-  prove every at in 0..tuner.tallies.size {
-    (before.tours.under_way + [tuner.position]).has(at)
-      == (before.tours.is_missing.get(at) == false or at == tuner.position)
-  }
+    prove every at in 0..tuner.tallies.size {
+      (before.tours.under_way + [tuner.position]).has(at)
+        == (before.tours.is_missing.get(at) == false or at == tuner.position)
+    }
 
-  prove every at in 0..tuner.tallies.size {
-    tuner.tours.is_missing[at] == not tuner.tours.under_way.has(at)
-  }
+    prove every at in 0..tuner.tallies.size {
+      tuner.tours.is_missing[at] == not tuner.tours.under_way.has(at)
+    }
 
-  spec is_complete = every at in 0..tuner.tallies.size {
-    before.tours.is_missing.get(at) == false or at == tuner.position
-  }
+    spec is_complete = every at in 0..tuner.tallies.size {
+      before.tours.is_missing.get(at) == false or at == tuner.position
+    }
 
-  prove tuner.tours.under_way
-    == if is_complete { [] } else { before.tours.under_way + [tuner.position] }
-  prove every at in 0..tuner.tallies.size {
-    tuner.tours.is_missing[at]
-      == (is_complete or not (before.tours.is_missing.get(at) == false or at == tuner.position))
+    prove tuner.tours.under_way
+      == if is_complete { [] } else { before.tours.under_way + [tuner.position] }
+    prove every at in 0..tuner.tallies.size {
+      tuner.tours.is_missing[at]
+        == (is_complete or not (before.tours.is_missing.get(at) == false or at == tuner.position))
+    }
   }
 
   is_accepted
 }
 
-internal spec fn Tuner.has_sound_save(self) -> Bool { @to_saved().is_sound() }
+internal spec fn Tuner.has_sound_save(self) -> Bool { @is_valid() and @to_saved().is_sound() }
 
 internal spec fn Tuner.is_twin_of(self, other: Tuner<Bin>) -> Bool {
-  @bins() == other.bins() and identical(@to_saved(), other.to_saved())
+  @is_valid()
+    and other.is_valid()
+    and @bins() == other.bins()
+    and identical(@to_saved(), other.to_saved())
 }
 
 spec fn Tuner.is_disrupted_by(self, to: Bin, log_ratio: F64) -> Bool {
@@ -348,7 +366,7 @@ proof fn twins_move_alike<Bin: Key + Copy + Owned>(
   a_accepts: Bool,
   b_accepts: Bool,
 ) {
-  require a_before.is_twin_of(b_before)
+  require a_before.is_twin_of(b_before) and a.is_valid() and b.is_valid()
   require a.has_moved(a_before, to, random, log_ratio, a_accepts)
   require b.has_moved(b_before, to, random, log_ratio, b_accepts)
 
@@ -356,6 +374,12 @@ proof fn twins_move_alike<Bin: Key + Copy + Owned>(
   claim a_before.is_disrupted_by(to, log_ratio) == b_before.is_disrupted_by(to, log_ratio)
 
   twins_have_same_tallies(a_before, b_before)
+
+  // These steps keep the search short.
+  prove a_accepts == b_accepts and a_before.current() == b_before.current()
+  prove a.bins() == b.bins() and a.current() == b.current()
+  prove a.tallies.position(a.current()) == a.position
+  prove b.tallies.position(b.current()) == b.position
 }
 
 proof fn only_one_follows(

@@ -9,15 +9,19 @@ pub type Weights<Bin: Key + Copy + Owned> {
   // The commonest bin's, or 0 if none is listed.
   pub readonly least_log_weight: F64,
 }
-  claim every _, log_weight in @log_weights { log_weight.is_finite() }
-  claim every _, log_weight in @log_weights { @least_log_weight <= log_weight }
-  // Even the sign of a zero is fixed, so a save needn't hold it.
-  claim identical(@least_log_weight, @log_weights.values().min() else 0.0)
-  claim if @log_weights.is_empty() {
-    @least_log_weight == 0.0
-  } else {
-    any _, log_weight in @log_weights { identical(log_weight, @least_log_weight) }
-  }
+
+// True of all weights, since only `new` makes them.
+pub spec fn Weights.is_valid(self) -> Bool {
+  every _, log_weight in @log_weights { log_weight.is_finite() }
+    and every _, log_weight in @log_weights { @least_log_weight <= log_weight }
+    // Even the sign of a zero is fixed, so a save needn't hold it.
+    and identical(@least_log_weight, @log_weights.values().min() else 0.0)
+    and if @log_weights.is_empty() {
+      @least_log_weight == 0.0
+    } else {
+      any _, log_weight in @log_weights { identical(log_weight, @least_log_weight) }
+    }
+}
 
 pub data WeightNotFinite {}
 
@@ -28,7 +32,9 @@ pub WeightNotFinite is Shown {
 // Rebuilds weights from their `log_weights`, such as those that were saved by an earlier run.
 pub fn Weights.new(take log_weights: Map<Bin, F64>) -> Weights<Bin> fails WeightNotFinite {
   claim succeeds == every _, log_weight in old log_weights { log_weight.is_finite() }
-  claim if succeeds { identical(result.log_weights, old log_weights) }
+  claim if succeeds {
+    result.is_valid() and identical(result.log_weights, old log_weights)
+  }
 
   if log_weights.any((_, log_weight) => not log_weight.is_finite()) { fail WeightNotFinite {} }
   least_log_weight = log_weights.values().min() else 0.0
@@ -39,10 +45,10 @@ pub fn Weights.new(take log_weights: Map<Bin, F64>) -> Weights<Bin> fails Weight
 // one, since a larger guess could trap the walk there.
 pub fn Weights.log_weight(self, bin: Bin) -> F64 {
   claim identical(result, if @log_weights.has(bin) { @log_weights[bin] } else { @least_log_weight })
-  claim result.is_finite()
+  claim if @is_valid() { result.is_finite() }
 
   // An unknown bin can't trap the walk, and is as easy to enter as some listed one.
-  claim if not @log_weights.has(bin) and not @log_weights.is_empty() {
+  claim if @is_valid() and not @log_weights.has(bin) and not @log_weights.is_empty() {
     (every _, listed in @log_weights { result <= listed })
       and any _, listed in @log_weights { result >= listed }
   }
