@@ -165,7 +165,7 @@ That changes only if a proof of your own relies on one of those claims. Your rel
 ## Getting right answers
 - **Report every proposal,** even one that stays in its bin, each with a fresh random number.
 - **Pass a `log_ratio` unless states are equally likely and each move is proposed as often as its reverse.** It's ln(p(new) q(new → old) / (p(old) q(old → new))), where p is a state's natural probability and q is the chance of proposing a move. If you draw each state afresh from your generator, that's 0, so leave it out. Minus infinity refuses a move, and doesn't discover its bin. Plus infinity forces one, as for a restart, which [holds up tuning and biases a final run](#forced-moves).
-- **Give tuning a budget.** It never settles if the walk can't get back to a known bin. `test_visits` shows which bin that is, and [`drop_bin`](#dropping-a-bin) lets tuning go on without it. Nor does it settle if the walk restarts too often, which `forced_moves` shows.
+- **Give tuning a budget.** It never settles if the walk can't get back to a known bin. Once the evenness test has gone on for long enough, `test_visits` shows which bins those are, and you can [drop them](#dropping-just-the-stuck-bins). Nor does it settle if the walk restarts too often, which `forced_moves` shows.
 - **Check `is_settled()` before you use the estimates or the weights.** Earlier ones can be wrong by any factor, and a final run can't make up for that, since such weights trap it in one bin.
 - **Settled doesn't mean complete.** The shares add up to 1 over the known bins that were visited. Use `add_bin` for those that you know of.
 
@@ -208,6 +208,43 @@ If you declared a bin that the walk can't reach, or it can't get back to one, `t
 - The bin isn't banned. If you add it or propose it, even in a move that's refused, it's discovered like any new bin, and comes last. To refuse a move without that, give it a `log_ratio` of minus infinity.
 
 You can't drop the bin that the walk is in, since a refused move has to count for it. A drop takes time in proportion to the known bins, and we measured about 60 ms for a million.
+
+### Dropping just the stuck bins
+**A drop sets every bin's test visits to 0, and so does a pass, a discovery or a forced move.** Just after any of those, every bin looks stuck. So if you go through the bins and drop each that has no test visits, you'll lose nearly all of them, with what they had learned. Wait until the test has had many visits, list the stuck bins, and only then drop them.
+
+This program declares two bins that 30 coins can't reach. It prints "31 bins are left, and 30 heads is 1.03 in a billion".
+
+```stet
+import local/flatwalk { Tuner }
+import random
+
+fn drop_stuck_bins(edit tuner: Tuner<Int>) {
+  // Allow many times as long as your walk needs to get to its rarest bin.
+  test_length = tuner.bins().sum(bin => tuner.test_visits(bin))
+  if test_length < 100_000 { return }
+
+  // List them all first, since the first drop sets every bin's test visits to 0.
+  stuck = tuner.bins().filter(bin => tuner.test_visits(bin) == 0)
+  for bin in stuck { _ = tuner.drop_bin(bin) }
+}
+
+fn main() {
+  var rng = random.new(1), coins: u32 = 0, tuner = Tuner.new(0)
+  for bin in [31, 32] { tuner.add_bin(bin) }
+  while not tuner.is_settled() and tuner.proposals < 10_000_000 {
+    next = coins ^ (1 << rng.below(30))
+    if tuner.propose(next.count_ones(), rng.float()) { coins = next }
+    if tuner.proposals % 500_000 == 0 { drop_stuck_bins(edit tuner) }
+  }
+
+  if tuner.is_settled() and tuner.estimates().get(30) is some(all_heads) {
+    billionths = (all_heads.share * 1e9).to_fixed(2)
+    Console.print("{tuner.bins().size} bins are left, and 30 heads is {billionths} in a billion")
+  }
+}
+```
+
+A bin with no test visits may only be rare, so make sure that the walk can't reach it before you drop it.
 
 ### What it costs
 Settling takes at least about 1 / `final_step` proposals for each bin, so the textbook's 1e-8 is seldom worth it. It takes about 25 to 100 times the longest tour, if that's more. For a bin that comes up once in N fresh draws, that's about 100 N to 1,000 N.

@@ -526,7 +526,8 @@ pub fn Tuner.bins(self) -> List<Bin> { @tallies.keys() }
 pub fn Tuner.visits(self, bin: Bin) -> Size { @tallies.get(bin)?.visits else 0 }
 
 // A bin's visits since the evenness test last restarted. If tuning doesn't settle, these show which
-// bins hold it up.
+// bins hold it up. A pass, a discovery, a forced move or a drop sets them all to 0, so list the
+// stuck bins before you drop any.
 pub fn Tuner.test_visits(self, bin: Bin) -> Size {
   claim if @is_valid() { unreachable never called }
 

@@ -24,4 +24,4 @@ check_recipe() {
   quietly stet test "$work/$1.stet"
 }
 
-check_recipe drop_stuck_bins "31 bins are left, and 30 heads is 0.93 in a billion"
+check_recipe drop_stuck_bins "31 bins are left, and 30 heads is 1.03 in a billion"
