@@ -25,3 +25,4 @@ check_recipe() {
 }
 
 check_recipe drop_stuck_bins "31 bins are left, and 30 heads is 1.03 in a billion"
+check_recipe weighted_mean "1.537883"
