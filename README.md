@@ -48,7 +48,8 @@ demo/main.stet sets a tuned walk beside a plain one and the exact answers. Build
 | `tuner.freeze()` | Returns `Weights` for a final run. |
 | `tuner.step()`, `longest_tour()`, `proposals`, `forced_moves`, `current()`, `bins()`, `visits(bin)`, `test_visits(bin)`, `penalty(bin)` | Show how tuning is going. |
 | `FinalRun.new(weights, start)` | Starts a run under frozen weights. It has `propose`, `estimates`, `proposals`, `forced_moves`, `current` and `visits` too. |
-| `weights.sample_weight(bin)` | Gives each visit's weight in an unbiased mean of anything else that you measure. |
+| `weights.sample_weight(bin)` | Gives each visit's weight in an unbiased mean of anything else that you measure. It's [0 for a very rare bin](#a-mean-over-very-rare-bins). |
+| `weights.log_weight(bin)` | Gives the log of how much a bin is favored, which is always finite. A bin that isn't listed has the commonest one's. |
 | `weights.accepts(from, to, random, log_ratio)` | Decides a move, and records nothing. |
 | `weights.log_weights`, `Weights.new(log_weights)` | Give the weights as a Map that you can save, and rebuild them. You can give it any finite numbers of your own, and only their differences matter. |
 | `tuner.save()`, `run.save()` | Return bytes for you to store, and change nothing. |
@@ -262,6 +263,36 @@ Settling takes at least about 1 / `final_step` proposals for each bin, so the te
 - **It judges by the walk so far.** If you change your generator, start a new tuner. And one long stall is only forgotten at a drop, so it makes settling slower than the rest of the walk needs.
 - **A late bin's estimate can lag.** If a very common bin becomes known when the step is already fine, the others can be about 1.6 times too large when tuning first settles again.
 - **The estimates are still random.** The worst of them is typically off by about 15%, and an unlucky run can be off by a factor of 2. For more accuracy, use a longer final run or a smaller `final_step`. At 1e-6, the estimate of 60 heads is typically off by 2%.
+
+## A mean over very rare bins
+A bin's `sample_weight` is e^-d, where d is how far its log weight is above the commonest bin's. **That's too small for a float to keep all its digits once d is over about 708, and it's 0 once d is over about 745.** So a weighted mean over just such bins is inexact, or 0 / 0, which is NaN.
+
+Only the ratios of the weights matter to a mean. So take each visit's `log_weight`, and measure from the least of those that are in your mean. Both sample weights in this program are 0, and it prints "1.537883", which is (1 + 3/e) / (1 + 1/e).
+
+```stet
+import local/flatwalk { Weights }
+
+data Visit { bin: Text, measured: F64 }
+
+// Returns none if there are no visits.
+fn weighted_mean(weights: Weights<Text>, visits: [Visit]) -> F64? {
+  least = try visits.map(visit => weights.log_weight(visit.bin)).min()
+  var total = 0.0, total_weight = 0.0
+  for visit in visits {
+    weight = (least - weights.log_weight(visit.bin)).exp()
+    total += weight * visit.measured
+    total_weight += weight
+  }
+
+  total / total_weight
+}
+
+fn main() {
+  weights = Weights<Text>.new(Map.of_pairs([("a", 0.0), ("b", 800.0), ("c", 801.0)]))
+  visits = [Visit { bin: "b", measured: 1.0 }, Visit { bin: "c", measured: 3.0 }]
+  if weighted_mean(weights, visits) is some(mean) { Console.print("{mean.to_fixed(6)}") }
+}
+```
 
 ## What's proved
 These are proved for two types of bin: Int, and a record that holds a text and a variant. They don't rule out a panic, except where they say so.

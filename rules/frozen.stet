@@ -57,7 +57,8 @@ pub fn Weights.log_weight(self, bin: Bin) -> F64 {
 }
 
 // What a visit to a bin should count for in a weighted mean, so that the bias cancels out. It's 1
-// for the commonest bin, so a sum of them can't overflow.
+// for the commonest bin, so a sum of them can't overflow. It loses digits if the bin's log weight
+// is over about 708 above that one's, and is 0 past about 745, so use `log_weight` for such bins.
 pub fn Weights.sample_weight(self, bin: Bin) -> F64 {
   claim identical(result, (@least_log_weight - @log_weight(bin)).exp())
 
