@@ -1,8 +1,7 @@
 # Notes
 
 ## Open questions
-- **Should I be able to drop the bin that the walk is in?** The ticket doesn't say. For now that returns false and changes nothing, since a refused move would have no known bin to count for (rule 1). I can drop it once the walk has left.
-- **Should I be able to drop a bin that has had visits?** The ticket's cases only drop bins with none. For now I can, as when the walk can't get back to where it started. Its visits go with it and `proposals` stays, so the known bins' visits then add up to less than that.
+None.
 
 ## Rules that must always hold
 1. Every proposal adds exactly one visit, and a refused move counts for the bin that I stayed in.
