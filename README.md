@@ -169,6 +169,7 @@ That changes only if a proof of your own relies on one of those claims. Your rel
 - **Give tuning a budget.** It never settles if the walk can't get back to a known bin. Once the evenness test has gone on for long enough, `test_visits` shows which bins those are, and you can [drop them](#dropping-just-the-stuck-bins). Nor does it settle if the walk restarts too often, which `forced_moves` shows.
 - **Check `is_settled()` before you use the estimates or the weights.** Earlier ones can be wrong by any factor, and a final run can't make up for that, since such weights trap it in one bin.
 - **Settled doesn't mean complete.** The shares add up to 1 over the known bins that were visited. Use `add_bin` for those that you know of.
+- **Declare rare bins at the start,** before the first proposal. One that comes late can [cost thousands of times more](#a-rare-bin-that-comes-late).
 
 ## The step and the evenness test
 The step starts at 1, and halves whenever every known bin has had enough visits since the test last restarted. Passing restarts the test, and so does discovering a bin, forcing a move or dropping a bin. A bin is discovered when it's first proposed, and starts with the penalty of the bin that the walk is in.
@@ -207,6 +208,8 @@ If you declared a bin that the walk can't reach, or it can't get back to one, `t
 - The other bins keep their order, their visits and their penalties. The step, `proposals` and `forced_moves` stay as they are, so `proposals` still counts any visits that the dropped bin had.
 - The evenness test restarts, and tuning isn't settled until it has passed again. A new tour begins, and `longest_tour()` starts again from 0.
 - The bin isn't banned. If you add it or propose it, even in a move that's refused, it's discovered like any new bin, and comes last. To refuse a move without that, give it a `log_ratio` of minus infinity.
+
+**Drop only bins that the walk can't reach.** It will find any other again, which makes that [a late bin](#a-rare-bin-that-comes-late). And **if you freeze just after dropping a reachable bin, a final run can be cut off there.** The weights give that bin the commonest one's weight, so the run may never get through it to the bins beyond. With 27 heads dropped from the 30 coins, five of eight runs of 5 million proposals never got past 27. `is_settled()` is false after a drop, so check it before you freeze.
 
 You can't drop the bin that the walk is in, since a refused move has to count for it. A drop takes time in proportion to the known bins, and we measured about 60 ms for a million.
 
@@ -256,6 +259,17 @@ Settling takes at least about 1 / `final_step` proposals for each bin, so the te
 | Two bins, one of them 1 in 10,000 | 6 to 11 million |
 | Two bins, one of them 1 in 100,000 | 47 to 105 million |
 | Four bins, one of them 1 in 100,000 | 13 to 44 million |
+
+### A rare bin that comes late
+A new bin starts with the penalty of the bin that the walk is in, and the step never grows again. If that's already fine, a rare bin waits a long time for its first visit, and the long tour then calls for a much finer step. That goes for a bin that you add late, one that the walk finds late, and one that comes back after a drop.
+
+| Two bins, with default options | Proposals with both from the start | If the rare one comes late |
+|-|-|-|
+| One is e^100 times rarer, by its `log_ratio` | 34,000 | 75 million, if it's added after 20,000 |
+| One is e^1000 times rarer | 39,000 | Not settled after 400 million, if it's added after 20,000 |
+| One is 1 in 100,000 | 47 million | 976 million more, if it's then dropped and added back. Another seed took over 1.9 billion more. |
+
+So declare rare bins at the start, and drop only bins that the walk can't reach. If a rare bin does come late, **a new tuner can be much quicker** than going on. Start one in `tuner.current()`, and add each of `tuner.bins()` to it before its first proposal.
 
 ### Where it can still mislead
 - **It can't wait for a bin that was never proposed or declared.** A walk that knows only one bin settles after about 17,000 proposals, probably before it has met a 1 in 100,000 case.
@@ -355,6 +369,7 @@ The prover can't follow `exp` and `ln`. It shows that the code works out the for
 - That saves from earlier versions load.
 - Which reason a load fails with, that `save` fails only for a bin that's too deep, and that a save doesn't grow with the proposals.
 - Other types of bin.
-- That a program which uses the package can be released, and then gives an ordinary build's answers. slow/releases.sh tries that in new projects, with each call and each kind of bin. It takes about five minutes, so run it by hand after a change. test/generic_guards.sh and test/reproved_claims.sh quickly find any guard or claim of the package's that could stop such a release.
+- The recipes above for dropping stuck bins and for a mean over very rare ones, which test/readme.sh runs as they're written here.
+- That a program which uses the package can be released, and then gives an ordinary build's answers. slow/releases.sh tries that in new projects, with each call and 26 types of bin, and with and without claims of the program's own. It takes about ten minutes, so run it by hand after a change. test/generic_guards.sh and test/reproved_claims.sh quickly find any guard or claim of the package's that could stop such a release.
 
 The tests use a plain model of the tuner, its weights, the final run, both estimates and pooling, and problems whose exact answers are known. The longest walks are in test/, which `stet test --scripts` runs. Overflow of the counters is checked at run time.

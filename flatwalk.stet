@@ -245,6 +245,7 @@ pub fn Tuner.propose(edit self, to: Bin, random: F64, log_ratio: F64 = 0.0) -> B
 
 // Makes a bin known before the walk finds it, so that tuning can't settle without it. If the walk
 // can't reach it, the step doesn't shrink until it's dropped. Adding a known bin does nothing.
+// Add rare bins before the first proposal, since a late one can make settling far slower.
 pub fn Tuner.add_bin(edit self, bin: Bin) {
   spec before = old self
 
@@ -274,7 +275,8 @@ pub fn Tuner.add_bin(edit self, bin: Bin) {
 }
 
 // Forgets a bin and its visits, so that tuning no longer waits for it. The evenness test restarts,
-// and the tours start again from 0. Proposing or adding the bin later discovers it afresh.
+// and the tours start again from 0. Proposing or adding the bin later discovers it afresh,
+// which can be very slow to settle, so drop only a bin that the walk can't reach.
 //
 // It returns false and changes nothing if the bin isn't known, or if the walk is in it, since a
 // refused move has to count for that bin. It takes time in proportion to the known bins.
