@@ -1,18 +1,14 @@
 // Runs whole walks on problems whose exact answers are known.
 import flatwalk { Estimate, FinalRun, Options, Tuner, Weights }
 import random
+import ./helpers/coins { Walk }
 
 const coin_count = 20
 
-// Flips one coin at a time, and bins the coins by how many are heads.
-fn tune_coins(edit rng: random.Rng) -> Tuner<Int> {
-  var coins: u32 = 0, tuner = Tuner.new(0)
-  while not tuner.is_settled() {
-    expect tuner.proposals < 1_000_000
-    next = coins ^ (1 << rng.below(coin_count))
-    if tuner.propose(next.count_ones(), rng.float()) { coins = next }
-  }
-
+fn settled_tuner(edit walk: Walk) -> Tuner<Int> {
+  var tuner = Tuner.new(0)
+  walk.tune(edit tuner, 1_000_000)
+  expect tuner.is_settled()
   tuner
 }
 
@@ -26,8 +22,8 @@ fn expect_binomial(estimates: Map<Int, Estimate>) {
 }
 
 test "the estimates for coins are binomial, down to one in a million" {
-  var rng = random.new(each(1..=3))
-  expect_binomial(tune_coins(edit rng).estimates())
+  var walk = Walk.new(coin_count, each(1..=3))
+  expect_binomial(settled_tuner(edit walk).estimates())
 }
 
 test "a log ratio corrects for unequal states and lopsided proposals" {
@@ -54,14 +50,14 @@ test "a rare bin that's found after a long idle is still tuned" {
 }
 
 test "a final run spends its time evenly, and still gives the natural answers" {
-  var rng = random.new(each(1..=3))
-  weights = tune_coins(edit rng).freeze()
-  var coins: u32 = 0, run = FinalRun.new(weights, 0), squares = 0.0, total_weight = 0.0
+  var walk = Walk.new(coin_count, each(1..=3))
+  weights = settled_tuner(edit walk).freeze()
+  walk.coins = 0
+  var run = FinalRun.new(weights, 0), squares = 0.0, total_weight = 0.0
   for _ in 0..(coin_count + 1) * 20_000 {
-    next = coins ^ (1 << rng.below(coin_count))
-    if run.propose(next.count_ones(), rng.float()) { coins = next }
+    walk.propose_to_run(edit run)
     weight = weights.sample_weight(run.current())
-    squares += weight * F64(coins.count_ones() - coin_count / 2).powi(2)
+    squares += weight * F64(walk.coins.count_ones() - coin_count / 2).powi(2)
     total_weight += weight
   }
 

@@ -1,16 +1,8 @@
 // Drops a bin from a long walk and from a large tuner, which take too long for an ordinary test.
 import flatwalk { Options, Tuner }
-import random
+import ./helpers/coins { Walk }
 
 const coin_count = 30
-
-// README.md's 30 coins. A state has one bit for each coin, and its bin is the number of heads.
-type Walk { rng: random.Rng, tuner: Tuner<Int>, coins: u32 = 0 }
-
-fn Walk.propose(edit self) {
-  next = @coins ^ (1 << @rng.below(coin_count))
-  if @tuner.propose(next.count_ones(), @rng.float()) { @coins = next }
-}
 
 fn report(is_right: Bool, finding: Str) -> Bool {
   Console.print("{if is_right { "ok" } else { "WRONG" }}: {finding}")
@@ -18,25 +10,22 @@ fn report(is_right: Bool, finding: Str) -> Bool {
 }
 
 fn settles_once_impossible_bin_is_dropped(seed: Int) -> Bool {
-  var walk = Walk { rng: random.new(seed), tuner: Tuner.new(0) }
-  for _ in 0..500_000 { walk.propose() }
-  walk.tuner.add_bin(31)
-  for _ in 0..5_000_000 { walk.propose() }
-  if walk.tuner.is_settled() {
+  var walk = Walk.new(coin_count, seed), tuner = Tuner.new(0)
+  for _ in 0..500_000 { walk.propose_to_tuner(edit tuner) }
+  tuner.add_bin(31)
+  for _ in 0..5_000_000 { walk.propose_to_tuner(edit tuner) }
+  if tuner.is_settled() {
     return report(false, "seed {seed}: it settled without 31 heads")
   }
 
-  if not walk.tuner.drop_bin(31) { return report(false, "seed {seed}: 31 wasn't dropped") }
+  if not tuner.drop_bin(31) { return report(false, "seed {seed}: 31 wasn't dropped") }
 
-  var more = 0
-  while not walk.tuner.is_settled() and more < 3_000_000 {
-    walk.propose()
-    more += 1
-  }
-
-  ratio = (walk.tuner.estimates().get(coin_count)?.share else 0.0) / 0.93e-9
+  at_drop = tuner.proposals
+  walk.tune(edit tuner, 3_000_000)
+  more = tuner.proposals - at_drop
+  ratio = (tuner.estimates().get(coin_count)?.share else 0.0) / 0.93e-9
   report(
-    walk.tuner.is_settled() and 0.5 <= ratio <= 2.0,
+    tuner.is_settled() and 0.5 <= ratio <= 2.0,
     "seed {seed}: tuning took {more.with_commas()} proposals after the drop, "
       + "and all heads has {ratio} times its exact share",
   )

@@ -2,23 +2,17 @@
 // exact share. That takes millions of proposals a seed, which is too many for an ordinary test.
 import flatwalk { FinalRun, Pool, PooledEstimate, Tuner }
 import random
+import ./helpers/coins { Walk }
 
 fn estimate_all_heads(seed: Int) -> PooledEstimate {
-  var rng = random.new(seed), tuned_coins: u32 = 0, tuner = Tuner.new(0)
-  while not tuner.is_settled() {
-    if tuner.proposals == 10_000_000 { panic("tuning should have settled by now") }
-    next = tuned_coins ^ (1 << rng.below(30))
-    if tuner.propose(next.count_ones(), rng.float()) { tuned_coins = next }
-  }
+  var tuning_walk = Walk.new(30, seed), tuner = Tuner.new(0)
+  tuning_walk.tune(edit tuner, 10_000_000)
+  if not tuner.is_settled() { panic("tuning should have settled by now") }
 
   runs = List.filled_by(10, index => {
-    var own_rng = random.stream(seed, index + 1), coins = tuned_coins
+    var walk = Walk { ..tuning_walk, rng: random.stream(seed, index + 1) }
     var run = FinalRun.new(tuner.freeze(), tuner.current())
-    for _ in 0..500_000 {
-      next = coins ^ (1 << own_rng.below(30))
-      if run.propose(next.count_ones(), own_rng.float()) { coins = next }
-    }
-
+    for _ in 0..500_000 { walk.propose_to_run(edit run) }
     run
   })
 

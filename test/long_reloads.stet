@@ -2,7 +2,7 @@
 // loaded after every 1,000th proposal. They have to agree in every bit.
 import bytes { Anywhere, Bytes }
 import flatwalk { Estimate, FinalRun, Tuner, Weights }
-import random
+import ./helpers/coins { Walk }
 
 type Count = no_heads | heads(Int)
 data Label is Bytes { name: Text, count: Count }
@@ -21,14 +21,14 @@ fn weight_bits<Bin: Key + Copy + Owned>(weights: Weights<Bin>) -> List<(Bin, u64
 
 // Returns the first thing that the two jobs disagree on.
 fn find_difference<Bin: Key + Copy + Owned + Bytes<Anywhere>>(bin_of: fn(Int) -> Bin) -> Text? {
-  var rng = random.new(1), coins: u32 = 0
+  var walk = Walk.new(30, 1)
   var tuner = Tuner.new(bin_of(0)), loaded = Tuner.new(bin_of(0))
   while not tuner.is_settled() {
     if tuner.proposals == 10_000_000 { panic("tuning should have settled by now") }
-    next = coins ^ (1 << rng.below(30))
-    (to, draw) = (bin_of(next.count_ones()), rng.float())
+    move = walk.draw_move()
+    (to, draw) = (bin_of(move.heads()), move.random)
     is_accepted = tuner.propose(to, draw)
-    if is_accepted { coins = next }
+    if is_accepted { walk.make(move) }
     if loaded.propose(to, draw) != is_accepted { return "tuning's decision {tuner.proposals}" }
     if tuner.proposals % 1000 == 0 { loaded = Tuner<Bin>.load(loaded.save()) }
     if loaded.is_settled() != tuner.is_settled() { return "settling at {tuner.proposals}" }
@@ -42,10 +42,10 @@ fn find_difference<Bin: Key + Copy + Owned + Bytes<Anywhere>>(bin_of: fn(Int) ->
   var run = FinalRun.new(tuner.freeze(), tuner.current())
   var loaded_run = FinalRun.new(loaded.freeze(), loaded.current())
   for number in 1..=5_000_000 {
-    next = coins ^ (1 << rng.below(30))
-    (to, draw) = (bin_of(next.count_ones()), rng.float())
+    move = walk.draw_move()
+    (to, draw) = (bin_of(move.heads()), move.random)
     is_accepted = run.propose(to, draw)
-    if is_accepted { coins = next }
+    if is_accepted { walk.make(move) }
     if loaded_run.propose(to, draw) != is_accepted { return "the final run's decision {number}" }
     if number % 1000 == 0 { loaded_run = FinalRun<Bin>.load(loaded_run.save()) }
   }

@@ -1,24 +1,9 @@
 // Tunes README.md's 30 coins with default options, and now and then tosses them all afresh, as a
 // forced move. That takes millions of proposals a seed, which is too many for an ordinary test.
 import flatwalk { Tuner }
-import random
+import ./helpers/coins { Walk }
 
 const coin_count = 30
-
-// A state has one bit for each coin, and its bin is the number of heads.
-type Walk { rng: random.Rng, tuner: Tuner<Int>, coins: u32 = 0 }
-
-fn Walk.new(seed: Int) -> Walk { Walk { rng: random.new(seed), tuner: Tuner.new(0) } }
-
-fn Walk.propose(edit self, is_restart: Bool) {
-  (next, log_ratio) = if is_restart {
-    (u32(@rng.below(1 << coin_count)), F64.infinity())
-  } else {
-    (@coins ^ (1 << @rng.below(coin_count)), 0.0)
-  }
-
-  if @tuner.propose(next.count_ones(), @rng.float(), log_ratio) { @coins = next }
-}
 
 fn report(is_right: Bool, finding: Str) -> Bool {
   Console.print("{if is_right { "ok" } else { "WRONG" }}: {finding}")
@@ -26,13 +11,12 @@ fn report(is_right: Bool, finding: Str) -> Bool {
 }
 
 fn never_settles_while_restarting(seed: Int) -> Bool {
-  var walk = Walk.new(seed)
+  var walk = Walk.new(coin_count, seed), tuner = Tuner.new(0)
   for number in 1..=3_000_000 {
-    walk.propose(number % 300 == 0)
-    if walk.tuner.is_settled() { break }
+    if number % 300 == 0 { walk.restart(edit tuner) } else { walk.propose_to_tuner(edit tuner) }
+    if tuner.is_settled() { break }
   }
 
-  tuner = walk.tuner
   report(
     not tuner.is_settled() and tuner.forced_moves == 10_000,
     "endless restarts, seed {seed}: unsettled for {tuner.proposals.with_commas()} proposals, "
@@ -41,13 +25,13 @@ fn never_settles_while_restarting(seed: Int) -> Bool {
 }
 
 fn settles_once_restarts_stop(seed: Int) -> Bool {
-  var walk = Walk.new(seed)
+  var walk = Walk.new(coin_count, seed), tuner = Tuner.new(0)
   for number in 1..=5_000_000 {
-    walk.propose(number % 100 == 0 and number <= 1_000_000)
-    if walk.tuner.is_settled() { break }
+    is_restart = number % 100 == 0 and number <= 1_000_000
+    if is_restart { walk.restart(edit tuner) } else { walk.propose_to_tuner(edit tuner) }
+    if tuner.is_settled() { break }
   }
 
-  tuner = walk.tuner
   ratio = (tuner.estimates().get(coin_count)?.share else 0.0) * F64(1 << coin_count)
   report(
     tuner.is_settled() and tuner.proposals > 1_000_000 and 1.0 / 1.5 <= ratio <= 1.5,

@@ -2,6 +2,7 @@
 // settled. They take tens of millions of proposals each, which is too many for an ordinary test.
 import flatwalk { FinalRun, Tuner }
 import random
+import ./helpers/coins { Walk }
 
 // A generator that draws each state afresh. The first `widths[0]` numbers are in bin 0, and so on.
 data Generator { widths: List<Int> }
@@ -74,13 +75,9 @@ fn Report.check_final_run(
   @add(0.2 <= part <= 0.8, "{walk}: the final run spent {part} of its visits in the rare bin")
 }
 
-fn Report.check_coins(edit self, walk: Str, edit rng: random.Rng) {
-  var coins: u64 = 0, tuner = Tuner.new(0)
-  while not tuner.is_settled() and tuner.proposals < 10_000_000 {
-    next = coins ^ (1 << rng.below(60))
-    if tuner.propose(next.count_ones(), rng.float()) { coins = next }
-  }
-
+fn Report.check_coins(edit self, walk: Str, seed: Int) {
+  var sixty_coins = Walk.new(60, seed), tuner = Tuner.new(0)
+  sixty_coins.tune(edit tuner, 10_000_000)
   @check_settled(walk, tuner)
   @check_share(walk, tuner, 60, 8.67e-19)
 }
@@ -113,10 +110,7 @@ fn main() -> u8 {
     _ = report.check_tuning("four undeclared bins, seed {seed}", four_bins, [], edit rng)
   }
 
-  for seed in 1..=3 {
-    var rng = random.new(seed)
-    report.check_coins("60 coins, seed {seed}", edit rng)
-  }
+  for seed in 1..=3 { report.check_coins("60 coins, seed {seed}", seed) }
 
   if report.failures == 0 { 0 } else { 1 }
 }
