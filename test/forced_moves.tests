@@ -1,22 +1,6 @@
 // A forced move is a valid proposal whose log ratio is plus infinity, such as a restart.
 import flatwalk { FinalRun, Options, Tuner, Weights }
-
-const forced = F64.infinity()
-
-// One more visit to b would pass the evenness test.
-fn almost_even() -> Tuner<Text> {
-  var tuner = Tuner<Text>.new("a", Options { min_visits: 2 })
-  tuner.add_bin("b")
-  for bin in ["a", "a", "b"] { expect tuner.propose(bin, 0.0) }
-  tuner
-}
-
-fn just_settled() -> Tuner<Text> {
-  var tuner = Tuner<Text>.new("a")
-  for _ in 0..16_956 { expect tuner.propose("a", 0.0) }
-  expect tuner.is_settled() and tuner.step() == 1.0 / 16_384.0
-  tuner
-}
+import ./helpers/samples { almost_even, forced, just_settled }
 
 test "a forced move restarts the test with its own visit, and loses nothing" {
   var tuner = almost_even()

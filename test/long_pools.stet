@@ -3,6 +3,7 @@
 import flatwalk { FinalRun, Pool, PooledEstimate, Tuner }
 import random
 import ./helpers/coins { Walk }
+import ./helpers/report { Report }
 
 fn estimate_all_heads(seed: Int) -> PooledEstimate {
   var tuning_walk = Walk.new(30, seed), tuner = Tuner.new(0)
@@ -20,18 +21,18 @@ fn estimate_all_heads(seed: Int) -> PooledEstimate {
 }
 
 fn main() -> u8 {
-  var plausible = 0, covered = 0
+  var report = Report.new(), covered = 0
   for seed in 1..=20 {
     estimate = estimate_all_heads(seed)
     error = estimate.relative_error else panic("ten runs give an error")
     miss = (estimate.log_share + 30.0 * F64(2).ln()).abs()
-    Console.print(
-      "seed {seed}: the error is {error.to_fixed(4)}, and it's off by {miss.to_fixed(4)}"
+    report.add(
+      0.005 <= error <= 0.1,
+      "seed {seed}: the error is {error.to_fixed(4)}, and it's off by {miss.to_fixed(4)}",
     )
-    if 0.005 <= error <= 0.1 { plausible += 1 }
     if miss <= 3.0 * error { covered += 1 }
   }
 
-  Console.print("{plausible} errors are in range, and {covered} logs are within three errors")
-  if plausible == 20 and covered >= 17 { 0 } else { 1 }
+  report.add(covered >= 17, "{covered} logs are within three errors")
+  report.exit_code()
 }

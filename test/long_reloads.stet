@@ -3,6 +3,7 @@
 import bytes { Anywhere, Bytes }
 import flatwalk { Estimate, FinalRun, Tuner, Weights }
 import ./helpers/coins { Walk }
+import ./helpers/report { Report }
 
 type Count = no_heads | heads(Int)
 data Label is Bytes { name: Text, count: Count }
@@ -58,13 +59,14 @@ fn find_difference<Bin: Key + Copy + Owned + Bytes<Anywhere>>(bin_of: fn(Int) ->
   none
 }
 
-fn report(bins: Str, difference: Text?) -> Bool {
-  Console.print("With {bins} for bins, the jobs disagree on {difference else "nothing"}.")
-  difference is none
+fn add_difference(edit report: Report, bins: Str, difference: Text?) {
+  finding = "With {bins} for bins, the jobs disagree on {difference else "nothing"}."
+  report.add(difference is none, finding)
 }
 
 fn main() -> u8 {
-  do_numbers_agree = report("numbers", find_difference(heads => heads))
-  do_records_agree = report("records", find_difference(label_of))
-  if do_numbers_agree and do_records_agree { 0 } else { 1 }
+  var report = Report.new()
+  add_difference(edit report, "numbers", find_difference(heads => heads))
+  add_difference(edit report, "records", find_difference(label_of))
+  report.exit_code()
 }

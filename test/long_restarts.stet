@@ -2,29 +2,25 @@
 // forced move. That takes millions of proposals a seed, which is too many for an ordinary test.
 import flatwalk { Tuner }
 import ./helpers/coins { Walk }
+import ./helpers/report { Report }
 
 const coin_count = 30
 
-fn report(is_right: Bool, finding: Str) -> Bool {
-  Console.print("{if is_right { "ok" } else { "WRONG" }}: {finding}")
-  is_right
-}
-
-fn never_settles_while_restarting(seed: Int) -> Bool {
+fn check_endless_restarts(edit report: Report, seed: Int) {
   var walk = Walk.new(coin_count, seed), tuner = Tuner.new(0)
   for number in 1..=3_000_000 {
     if number % 300 == 0 { walk.restart(edit tuner) } else { walk.propose_to_tuner(edit tuner) }
     if tuner.is_settled() { break }
   }
 
-  report(
+  report.add(
     not tuner.is_settled() and tuner.forced_moves == 10_000,
     "endless restarts, seed {seed}: unsettled for {tuner.proposals.with_commas()} proposals, "
       + "of which {tuner.forced_moves.with_commas()} were forced",
   )
 }
 
-fn settles_once_restarts_stop(seed: Int) -> Bool {
+fn check_early_restarts(edit report: Report, seed: Int) {
   var walk = Walk.new(coin_count, seed), tuner = Tuner.new(0)
   for number in 1..=5_000_000 {
     is_restart = number % 100 == 0 and number <= 1_000_000
@@ -33,7 +29,7 @@ fn settles_once_restarts_stop(seed: Int) -> Bool {
   }
 
   ratio = (tuner.estimates().get(coin_count)?.share else 0.0) * F64(1 << coin_count)
-  report(
+  report.add(
     tuner.is_settled() and tuner.proposals > 1_000_000 and 1.0 / 1.5 <= ratio <= 1.5,
     "early restarts, seed {seed}: tuning took {tuner.proposals.with_commas()} proposals, "
       + "and all heads has {ratio} times its exact share",
@@ -41,11 +37,11 @@ fn settles_once_restarts_stop(seed: Int) -> Bool {
 }
 
 fn main() -> u8 {
-  var failures = 0
+  var report = Report.new()
   for seed in 1..=10 {
-    if not never_settles_while_restarting(seed) { failures += 1 }
-    if not settles_once_restarts_stop(seed) { failures += 1 }
+    check_endless_restarts(edit report, seed)
+    check_early_restarts(edit report, seed)
   }
 
-  if failures == 0 { 0 } else { 1 }
+  report.exit_code()
 }

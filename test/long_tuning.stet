@@ -3,6 +3,7 @@
 import flatwalk { FinalRun, Tuner }
 import random
 import ./helpers/coins { Walk }
+import ./helpers/report { Report }
 
 // A generator that draws each state afresh. The first `widths[0]` numbers are in bin 0, and so on.
 data Generator { widths: List<Int> }
@@ -19,25 +20,18 @@ fn Generator.draw(self, edit rng: random.Rng) -> Int {
   panic("the draw is less than the sum of the widths")
 }
 
-type Report { failures: Size = 0 }
-
-fn Report.add(edit self, is_right: Bool, finding: Str) {
-  Console.print("{if is_right { "ok" } else { "WRONG" }}: {finding}")
-  if not is_right { @failures += 1 }
+fn check_settled(edit report: Report, walk: Str, tuner: Tuner<Int>) {
+  report.add(tuner.is_settled(), "{walk}: tuning took {tuner.proposals.with_commas()} proposals")
 }
 
-fn Report.check_settled(edit self, walk: Str, tuner: Tuner<Int>) {
-  @add(tuner.is_settled(), "{walk}: tuning took {tuner.proposals.with_commas()} proposals")
-}
-
-fn Report.check_share(edit self, walk: Str, tuner: Tuner<Int>, bin: Int, exact: F64) {
+fn check_share(edit report: Report, walk: Str, tuner: Tuner<Int>, bin: Int, exact: F64) {
   ratio = (tuner.estimates().get(bin)?.share else 0.0) / exact
-  @add(0.5 <= ratio <= 2.0, "{walk}: bin {bin} has {ratio} times its exact share")
+  report.add(0.5 <= ratio <= 2.0, "{walk}: bin {bin} has {ratio} times its exact share")
 }
 
 // The walk starts in the last bin, which is the ordinary one.
-fn Report.check_tuning(
-  edit self,
+fn check_tuning(
+  edit report: Report,
   walk: Str,
   generator: Generator,
   declared: [Int],
@@ -50,16 +44,16 @@ fn Report.check_tuning(
     _ = tuner.propose(to, rng.float())
   }
 
-  @check_settled(walk, tuner)
+  check_settled(edit report, walk, tuner)
   for bin, width in generator.widths {
-    @check_share(walk, tuner, bin, F64(width) / F64(generator.widths.sum()))
+    check_share(edit report, walk, tuner, bin, F64(width) / F64(generator.widths.sum()))
   }
 
   tuner
 }
 
-fn Report.check_final_run(
-  edit self,
+fn check_final_run(
+  edit report: Report,
   walk: Str,
   generator: Generator,
   tuner: Tuner<Int>,
@@ -72,45 +66,45 @@ fn Report.check_final_run(
   }
 
   part = F64(run.visits(rare)) / F64(run.proposals)
-  @add(0.2 <= part <= 0.8, "{walk}: the final run spent {part} of its visits in the rare bin")
+  report.add(0.2 <= part <= 0.8, "{walk}: the final run spent {part} of its visits in the rare bin")
 }
 
-fn Report.check_coins(edit self, walk: Str, seed: Int) {
+fn check_coins(edit report: Report, walk: Str, seed: Int) {
   var sixty_coins = Walk.new(60, seed), tuner = Tuner.new(0)
   sixty_coins.tune(edit tuner, 10_000_000)
-  @check_settled(walk, tuner)
-  @check_share(walk, tuner, 60, 8.67e-19)
+  check_settled(edit report, walk, tuner)
+  check_share(edit report, walk, tuner, 60, 8.67e-19)
 }
 
 fn main() -> u8 {
   one_in_100_000 = Generator { widths: [1, 99_999] }
   one_in_10_000 = Generator { widths: [1, 9_999] }
   four_bins = Generator { widths: [1, 100, 10_000, 89_899] }
-  var report = Report {}
+  var report = Report.new()
 
   for seed in 1..=5 {
     var rng = random.new(seed)
     walk = "1 in 100,000, seed {seed}"
-    tuner = report.check_tuning(walk, one_in_100_000, [rare], edit rng)
-    report.check_final_run(walk, one_in_100_000, tuner, edit rng)
+    tuner = check_tuning(edit report, walk, one_in_100_000, [rare], edit rng)
+    check_final_run(edit report, walk, one_in_100_000, tuner, edit rng)
   }
 
   for seed in 1..=5 {
     var rng = random.new(seed)
-    _ = report.check_tuning("1 in 10,000, seed {seed}", one_in_10_000, [rare], edit rng)
+    _ = check_tuning(edit report, "1 in 10,000, seed {seed}", one_in_10_000, [rare], edit rng)
   }
 
   for seed in 1..=5 {
     var rng = random.new(seed)
-    _ = report.check_tuning("four bins, seed {seed}", four_bins, [rare], edit rng)
+    _ = check_tuning(edit report, "four bins, seed {seed}", four_bins, [rare], edit rng)
   }
 
   for seed in [1, 11, 16] {
     var rng = random.new(seed)
-    _ = report.check_tuning("four undeclared bins, seed {seed}", four_bins, [], edit rng)
+    _ = check_tuning(edit report, "four undeclared bins, seed {seed}", four_bins, [], edit rng)
   }
 
-  for seed in 1..=3 { report.check_coins("60 coins, seed {seed}", seed) }
+  for seed in 1..=3 { check_coins(edit report, "60 coins, seed {seed}", seed) }
 
-  if report.failures == 0 { 0 } else { 1 }
+  report.exit_code()
 }

@@ -1,6 +1,7 @@
 // A long wait for a very rare bin makes the penalties large, and also calls for a very fine step.
 // Each visit still has to count. Getting there takes too many proposals for an ordinary test.
 import flatwalk { Options, Tuner }
+import ./helpers/report { Report }
 
 const wait = 1 << 27
 const visits = 1024
@@ -19,6 +20,10 @@ fn main() -> u8 {
 
   rise = (tuner.freeze().log_weight(1) - weight) / tuner.step()
   fall = (log_share - tuner.estimates()[1].log_share) / tuner.step()
-  Console.print("{visits} visits moved a weight by {rise} steps, and an estimate by {fall}")
-  if rise == F64(visits) and fall == F64(visits) { 0 } else { 1 }
+  var report = Report.new()
+  report.add(
+    rise == F64(visits) and fall == F64(visits),
+    "{visits} visits moved a weight by {rise} steps, and an estimate by {fall}",
+  )
+  report.exit_code()
 }

@@ -1,9 +1,6 @@
 // Compares the tuner and the final run with slow, plain versions that share none of their code.
-import bytes { Bytes }
 import flatwalk { Estimate, FinalRun, Options, Percent, Tuner, Weights }
-
-type Color = red | green | blue | white
-Color is Bytes
+import ./helpers/samples { Color }
 
 data Row { color: Color, penalty: F64, visits: Int = 0, test_visits: Int = 0 }
 

@@ -1,7 +1,6 @@
 // Weights that don't come from `freeze` can be any distance from 0.
 import flatwalk { FinalRun, Weights }
-
-type Color = red | green | blue | white
+import ./helpers/samples { Color }
 
 // Adding one of these to a small whole number is exact.
 type Offset = Int where -(1 << 52) <= it <= 1 << 52

@@ -1,4 +1,5 @@
 import flatwalk { CannotPool, FinalRun, Pool, PooledEstimate, Weights }
+import ./helpers/samples { Color }
 
 const ln_3 = F64(3).ln()
 
@@ -119,8 +120,6 @@ test "50,000 runs are pooled, each with a bin of its own" {
   estimates = Pool.new(runs).estimates()
   expect estimates.size == runs.size and estimates.all((_, estimate) => has_error(estimate, 1.0))
 }
-
-type Color = red | green | blue | white
 
 test "a pool agrees with a plain model, in either order" (
   listed: Map<Color, i8>,

@@ -1,20 +1,11 @@
 // To reload is to save, load, and go on with the loaded one.
 import bytes { Bytes }
 import codec
-import flatwalk { FinalRun, Options, Tuner, Weights }
-
-const forced = F64.infinity()
+import flatwalk { FinalRun, Tuner, Weights }
+import ./helpers/samples { almost_even, forced, just_settled }
 
 fn reload(edit tuner: Tuner<Text>) { tuner = Tuner<Text>.load(tuner.save()) }
 fn reload_run(edit run: FinalRun<Text>) { run = FinalRun<Text>.load(run.save()) }
-
-// One more visit to b would pass the evenness test.
-fn almost_even() -> Tuner<Text> {
-  var tuner = Tuner<Text>.new("a", Options { min_visits: 2 })
-  tuner.add_bin("b")
-  for bin in ["a", "a", "b"] { expect tuner.propose(bin, 0.0) }
-  tuner
-}
 
 test "a loaded tuner goes on with the test that was under way, and leaves the original alone" {
   original = almost_even()
@@ -41,8 +32,7 @@ test "a loaded tuner has its bins in order, and goes on with the tour that was u
 }
 
 test "loading neither settles nor unsettles a tuner" {
-  var tuner = Tuner<Text>.new("a")
-  for _ in 0..16_956 { expect tuner.propose("a", 0.0) }
+  var tuner = just_settled()
   reload(edit tuner)
   expect tuner.is_settled() and tuner.step() == 1.0 / 16_384.0
 
