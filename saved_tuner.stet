@@ -2,6 +2,18 @@
 
 part of flatwalk
 
+// Returns bytes for `load`. It can only fail if the bin's type contains itself.
+pub fn Tuner.save<Bin: Key + Copy + Owned + Bytes<Anywhere>>(self) -> List<u8> fails TooDeep {
+  packing.pack(:tuner, @bins(), @to_saved())
+}
+
+// Returns a tuner that goes on exactly as the one that was saved would have.
+pub fn Tuner.load<Bin: Key + Copy + Owned + Bytes<Anywhere>>(save: [u8]) -> Tuner<Bin>
+    fails InvalidSave {
+  (bins, saved) = packing.unpack<List<Bin>, SavedTuner>(:tuner, save)
+  saved.to_tuner(bins) else fail :inconsistent
+}
+
 // All but the bins themselves. Each list is in their order.
 internal data SavedTuner {
   options: Options,
