@@ -49,7 +49,7 @@ pub fn FinalRun.propose(edit self, to: Bin, random: F64, log_ratio: F64 = 0.0) -
   spec weight_from = before.weights.log_weight(before.current())
   spec weight_to = before.weights.log_weight(to)
 
-  claim succeeds == acceptance.is_valid(random, log_ratio)
+  claim succeeds == acceptance.are_good_numbers(random, log_ratio)
   claim (fails :random_out_of_range) == not (0.0 <= random <= 1.0)
   claim if succeeds { @proposals == before.proposals + 1 } else { identical(self, before) }
   claim if succeeds {

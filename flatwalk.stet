@@ -18,7 +18,7 @@ import ./rules/acceptance
 import ./rules/envelope
 import ./rules/evenness { Histogram }
 import ./rules/frozen
-import ./rules/guards { unreachable }
+import ./rules/guards
 import ./rules/packing
 import ./rules/penalties { Penalty }
 import ./rules/shares

@@ -3,7 +3,7 @@
 must only panic explicitly
 
 import ./final_run { FinalRun }
-import ./rules/guards { unreachable }
+import ./rules/guards
 import ./rules/shares { Estimate }
 import ./rules/spread { Portion, Spread }
 
@@ -40,7 +40,7 @@ pub type Pool<Bin: Key + Copy + Owned> {
 pub fn Pool.new(runs: [FinalRun<Bin>]) -> Pool<Bin> fails CannotPool {
   spec are_valid = every run in runs { run.is_valid() }
 
-  claim if are_valid { unreachable never called }
+  claim if are_valid { guards.unreachable never called }
   claim succeeds
     == (every run in runs { can_join(run, runs[0]) }
       and runs.sum(run => run.proposals) <= Size.largest())
@@ -125,7 +125,7 @@ fn fault_of<Bin: Key + Copy + Owned>(run: FinalRun<Bin>, first: FinalRun<Bin>) -
 fn add_counts<Bin: Key + Copy + Owned>(edit totals: Map<Bin, Size>, counts: Map<Bin, Size>) {
   spec fits = every bin, count in counts { (old totals.get(bin) else 0) + count <= Size.largest() }
 
-  claim if fits { unreachable never called }
+  claim if fits { guards.unreachable never called }
   claim every bin: Bin {
     (totals.get(bin) else 0) == ((old totals).get(bin) else 0) + (counts.get(bin) else 0)
       and totals.has(bin) == ((old totals).has(bin) or counts.has(bin))
@@ -137,7 +137,7 @@ fn add_counts<Bin: Key + Copy + Owned>(edit totals: Map<Bin, Size>, counts: Map<
     }
 
     edit total = totals.get_or_insert(bin, 0)
-    total = Size.of(total + count) else unreachable()
+    total = Size.of(total + count) else guards.unreachable()
   }
 }
 
@@ -151,7 +151,7 @@ fn with_errors<Bin: Key + Copy + Owned>(
     every bin, _ in final_run.counts_of(run) { totals.has(bin) }
   }
 
-  claim if lists_every_bin { unreachable never called }
+  claim if lists_every_bin { guards.unreachable never called }
   claim every bin: Bin { result.has(bin) == estimates.has(bin) }
   claim has_shares_of(result, estimates, runs.count(run => run.proposals > 0))
 
@@ -165,8 +165,8 @@ fn with_errors<Bin: Key + Copy + Owned>(
     // sample weights themselves won't do, since they can all be too small for a float.
     var weighted_fraction = 0.0
     for bin, count in final_run.counts_of(run) {
-      total = totals.get(bin) else unreachable()
-      estimate = estimates.get(bin) else unreachable()
+      total = totals.get(bin) else guards.unreachable()
+      estimate = estimates.get(bin) else guards.unreachable()
       fraction = F64(count) / F64(total)
       portions.get_or_insert(bin, []).push(Portion { run: weighted_fractions.size, fraction })
       weighted_fraction += fraction * estimate.share
@@ -181,6 +181,7 @@ fn with_errors<Bin: Key + Copy + Owned>(
   for bin, estimate in estimates {
     invariant has_shares_of(pooled, estimates, between_runs.fractions.size)
 
+    // No claim covers this, so it isn't `guards.unreachable`.
     own = portions.get(bin) else panic("some run visited each bin that has an estimate")
     pooled[bin] = PooledEstimate {
       share: estimate.share,

@@ -27,7 +27,7 @@ pub type Tuner<Bin: Key + Copy + Owned> {
     if (old self).is_valid() { @is_valid() }
   }
   claim every pub method {
-    if (old self).is_valid() { unreachable never called }
+    if (old self).is_valid() { guards.unreachable never called }
   }
 
 // Starts tuning a walk that's in the bin `start`, with a step of 1.
@@ -73,7 +73,7 @@ pub fn Tuner.propose(edit self, to: Bin, random: F64, log_ratio: F64 = 0.0) -> B
   spec forces = log_ratio == F64.infinity()
   spec disrupts = discovers or forces
 
-  claim succeeds == acceptance.is_valid(random, log_ratio)
+  claim succeeds == acceptance.are_good_numbers(random, log_ratio)
   claim (fails :random_out_of_range) == not (0.0 <= random <= 1.0)
   claim if fails { identical(self, before) }
   claim identical(@options, before.options)
@@ -154,9 +154,7 @@ pub fn Tuner.propose(edit self, to: Bin, random: F64, log_ratio: F64 = 0.0) -> B
 
   // An impossible move discovers nothing, since a bin with no way in would fail the test forever.
   target = if acceptance.is_possible(log_ratio) { @find_or_discover(to) } else { @position }
-  if @position >= @tallies.size { unreachable() }
-  log_bias =
-    penalties.difference(@tallies.value_at(@position).penalty, @tallies.value_at(target).penalty)
+  log_bias = penalties.difference(@current_penalty(), @tallies.value_at(target).penalty)
   is_accepted = acceptance.accepts(log_bias, log_ratio, random)
   if is_accepted { @position = target }
 
@@ -272,7 +270,7 @@ pub fn Tuner.drop_bin(edit self, bin: Bin) -> Bool {
   if position == @position { return false }
 
   visits = @tallies.value_at(position).visits
-  @dropped_visits = Size.of(@dropped_visits + visits) else unreachable()
+  @dropped_visits = Size.of(@dropped_visits + visits) else guards.unreachable()
   @proposals_at_last_drop = @proposals
   @tallies.retain((other, _) => other != bin)
   prove identical(@tallies.entry_list(), before.tallies.entry_list().without(position)) by {
@@ -286,7 +284,7 @@ pub fn Tuner.drop_bin(edit self, bin: Bin) -> Bool {
   @tallies_at_cutoff = proof_only(@tallies)
   if position < @position { @position -= 1 }
 
-  if @histogram.counts.size <= 1 or @tours.is_missing.size <= 1 { unreachable() }
+  guards.restate_for_release(@histogram.counts.size > 1 and @tours.is_missing.size > 1)
   @histogram.drop_bin()
   @tours.drop_bin()
   @has_passed_since_disruption = false
@@ -302,12 +300,15 @@ inline fn Tuner.find_or_discover(edit self, bin: Bin) -> Size {
 
   // A new bin starts level with the one that it was found from. At 0, it would hold the walk until
   // its penalty had caught up.
-  if @position >= @tallies.size { unreachable() }
-  penalty = @tallies.value_at(@position).penalty
-  @tallies[bin] = Tally { penalty, visits: 0 }
+  @tallies[bin] = Tally { penalty: @current_penalty(), visits: 0 }
   @tours.add_bin()
   @histogram.add_bin()
   @tallies.size - 1
+}
+
+inline fn Tuner.current_penalty(self) -> Penalty {
+  guards.restate_for_release(@position < @tallies.size)
+  @tallies.value_at(@position).penalty
 }
 
 // Forced moves ignore the penalties, so they can make the visits even while those are wrong.
@@ -324,12 +325,14 @@ inline fn Tuner.disrupt_test(edit self) {
 
 inline fn Tuner.visit_current(edit self) {
   @proposals += 1
-  if @inverse_step == 0 { unreachable() }
+  guards.restate_for_release(@inverse_step > 0)
   edit tally = @tallies.value_at(@position)
-  tally.penalty = Penalty.of(tally.penalty + penalties.of_step(@inverse_step)) else unreachable()
+  tally.penalty =
+    Penalty.of(tally.penalty + penalties.of_step(@inverse_step)) else guards.unreachable()
   tally.visits += 1
-  if @position >= @histogram.counts.size or @position >= @tours.is_missing.size { unreachable() }
+  guards.restate_for_release(@position < @histogram.counts.size)
   @histogram.add_visit(@position)
+  guards.restate_for_release(@position < @tours.is_missing.size)
   @tours.add_visit(@position)
 }
 
@@ -338,7 +341,7 @@ inline fn Tuner.shrink_step_if_even(edit self) {
   min_visits = max(@options.min_visits, @inverse_step)
   if not @histogram.passes_test(@options.evenness_percent, min_visits) { return }
 
-  @inverse_step = Size.of(2 * @inverse_step) else unreachable()
+  @inverse_step = Size.of(2 * @inverse_step) else guards.unreachable()
   @histogram.restart()
   @has_passed_since_disruption = true
 }

@@ -67,8 +67,8 @@ pub fn Tuner.estimates(self) -> Map<Bin, Estimate> {
 // Returns weights for a final run, which further tuning doesn't affect. The commonest bin has a log
 // weight of 0, and rarer ones have more. Until tuning is settled, they can trap a run in one bin.
 pub fn Tuner.freeze(self) -> Weights<Bin> {
-  claim never panics except [unreachable]
-  claim if @is_valid() { unreachable never called }
+  claim never panics except [guards.unreachable]
+  claim if @is_valid() { guards.unreachable never called }
   claim result.is_valid() and result.log_weights.keys() == @bins()
 
   // Each log weight is how far the bin's penalty is below the largest.
@@ -109,6 +109,7 @@ pub fn Tuner.freeze(self) -> Weights<Bin> {
     penalties.to_float_keeps_order(largest - other_tally.penalty, largest - tally.penalty)
   }
 
+  // The first claim rules this panic out, whether or not the tuner is valid.
   Weights.new(log_weights) catch _ { panic("a difference of penalties is finite") }
 }
 
@@ -116,14 +117,14 @@ fn Tuner.largest_penalty(self) -> Penalty {
   claim every _, tally in @tallies { tally.penalty <= result }
   claim any _, tally in @tallies { tally.penalty == result }
 
-  @tallies.map((_, tally) => tally.penalty).max() else unreachable()
+  @tallies.map((_, tally) => tally.penalty).max() else guards.unreachable()
 }
 
 // The bin that the walk is in.
 pub fn Tuner.current(self) -> Bin {
-  claim if @is_valid() { unreachable never called }
+  claim if @is_valid() { guards.unreachable never called }
 
-  if @position >= @tallies.size { unreachable() }
+  guards.restate_for_release(@position < @tallies.size)
   @tallies.key_at(@position)
 }
 
@@ -137,10 +138,10 @@ pub fn Tuner.visits(self, bin: Bin) -> Size { @tallies.get(bin)?.visits else 0 }
 // bins hold it up. A pass, a discovery, a forced move or a drop sets them all to 0, so list the
 // stuck bins before you drop any.
 pub fn Tuner.test_visits(self, bin: Bin) -> Size {
-  claim if @is_valid() { unreachable never called }
+  claim if @is_valid() { guards.unreachable never called }
 
   position = @tallies.position(bin) else return 0
-  @histogram.counts.get(position) else unreachable()
+  @histogram.counts.get(position) else guards.unreachable()
 }
 
 // A bin's penalty, rounded to a float, or none if it isn't known. Only the differences between

@@ -171,7 +171,7 @@ fn propose_to<Bin: Key + Copy + Owned>(
   spec disrupts = before.is_disrupted_by(to, log_ratio)
 
   claim if fails { identical(tuner, before) }
-  claim succeeds == acceptance.is_valid(random, log_ratio)
+  claim succeeds == acceptance.are_good_numbers(random, log_ratio)
   claim if was_valid and succeeds {
     tuner.is_valid() and tuner.has_moved(before, to, random, log_ratio, result)
   }

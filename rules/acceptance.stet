@@ -13,13 +13,13 @@ pub InvalidProposal is Shown {
   }
 }
 
-pub spec fn is_valid(random: F64, log_ratio: F64) -> Bool {
+pub spec fn are_good_numbers(random: F64, log_ratio: F64) -> Bool {
   random >= 0.0 and random <= 1.0 and not log_ratio.is_nan()
 }
 
 // 1 is allowed, since a generator that divides a 64-bit integer can round up to it.
 pub fn validate(random: F64, log_ratio: F64) fails InvalidProposal {
-  claim succeeds == is_valid(random, log_ratio)
+  claim succeeds == are_good_numbers(random, log_ratio)
 
   if not (0.0 <= random <= 1.0) { fail :random_out_of_range }
   if log_ratio.is_nan() { fail :log_ratio_is_nan }

@@ -68,7 +68,7 @@ pub fn Weights.sample_weight(self, bin: Bin) -> F64 {
 // Decides a move as `Tuner.propose` does, but records nothing, so many walks can share the weights.
 pub fn Weights.accepts(self, from: Bin, to: Bin, random: F64, log_ratio: F64 = 0.0) -> Bool
     fails acceptance.InvalidProposal {
-  claim succeeds == acceptance.is_valid(random, log_ratio)
+  claim succeeds == acceptance.are_good_numbers(random, log_ratio)
   claim (fails :random_out_of_range) == not (0.0 <= random <= 1.0)
   claim if succeeds {
     result == acceptance.accepts(@log_weight(to) - @log_weight(from), log_ratio, random)
