@@ -326,7 +326,7 @@ These are proved for two types of bin: Int, and a record that holds a text and a
 - A forced move restarts the test too, and its own visit is the first of the new test. The other rules for a proposal still hold.
 - A tour ends exactly when every known bin has had a visit in it, and `longest_tour()` is the length of the longest since the last drop. It only grows to n after some known bin has gone n - 1 proposals without a visit.
 - Tuning is settled exactly when [the rule for settling](#when-tuning-is-settled) holds, with the options that you gave. So it's never settled above `final_step`, or before the evenness test has passed since the last discovery, forced move or drop.
-- No visit from before the last forced move or drop counts toward passing the test. Once tuning is settled, every known bin has had at least `min_visits` visits since then, and at least 1 / (2 × step). The forced move's own visit counts as one.
+- No visit from before the last discovery, forced move or drop counts toward passing the test. Once tuning is settled, every known bin has had at least `min_visits` visits since then, and at least 1 / (2 × step). The visit of the proposal that restarted the test counts as one.
 - It's never settled while a known bin has been waiting for a visit for more than 0.08 × known bins / step proposals.
 
 **Dropping a bin:**

@@ -78,9 +78,9 @@ fn SavedTuner.to_tuner<Bin: Key + Copy + Owned>(self, bins: [Bin]) -> Tuner<Bin>
     position: @position,
     inverse_step: @inverse_step,
     has_passed_since_disruption: @has_passed_since_disruption,
+    tallies_at_disruption: proof_only(Map()),
     dropped_visits: @dropped_visits,
     proposals_at_last_drop: @proposals_at_last_drop,
-    tallies_at_cutoff: proof_only(Map()),
   }
 }
 

@@ -15,13 +15,13 @@ pub type Tuner<Bin: Key + Copy + Owned> {
   tours: Tours,          // So does this.
   position: Size,        // The position of the bin that the walk is in.
   inverse_step: Size,
-  has_passed_since_disruption: Bool,  // A disruption is a discovery, a forced move or a drop.
+  // A disruption is a discovery, a forced move or a drop. Each restarts the evenness test.
+  has_passed_since_disruption: Bool,
+  // Claims count the visits since then from this. It's empty until the first disruption.
+  tallies_at_disruption: ProofOnly<Map<Bin, Tally>>,
   // Loading needs these two to check a save's other numbers. Both are 0 until there's a drop.
-  dropped_visits: Size,               // The visits that went with the dropped bins.
+  dropped_visits: Size,  // The visits that went with the dropped bins.
   proposals_at_last_drop: Size,
-  // The cutoff is just before the last forced move or just after the last drop, whichever is later.
-  // This is empty if there has been neither.
-  tallies_at_cutoff: ProofOnly<Map<Bin, Tally>>,
 }
   claim every pub method {
     if (old self).is_valid() { @is_valid() }
@@ -37,7 +37,7 @@ pub fn Tuner.new(start: Bin, options: Options = Options {}) -> Tuner<Bin> {
   claim identical(result.options, options) and not result.has_passed_since_disruption
   claim result.bins() == [start] and result.visits(start) == 0 and result.test_visits(start) == 0
   claim result.longest_tour() == 0 and result.tours.under_way == [] and result.tours.waits == [0]
-  claim result.forced_moves == 0 and result.tallies_at_cutoff.is_empty()
+  claim result.forced_moves == 0 and result.tallies_at_disruption.is_empty()
   claim result.dropped_visits == 0 and result.proposals_at_last_drop == 0
 
   var tallies = Map<Bin, Tally>()
@@ -52,9 +52,9 @@ pub fn Tuner.new(start: Bin, options: Options = Options {}) -> Tuner<Bin> {
     position: 0,
     inverse_step: 1,
     has_passed_since_disruption: false,
+    tallies_at_disruption: proof_only(Map()),
     dropped_visits: 0,
     proposals_at_last_drop: 0,
-    tallies_at_cutoff: proof_only(Map()),
   }
 }
 
@@ -105,8 +105,8 @@ pub fn Tuner.propose(edit self, to: Bin, random: F64, log_ratio: F64 = 0.0) -> B
 
   claim if succeeds {
     every bin: Bin {
-      earlier = if forces { 0 } else { before.visits_since_cutoff(bin) }
-      @visits_since_cutoff(bin) == earlier + Int(bin == @current())
+      earlier = if disrupts { 0 } else { before.visits_since_disruption(bin) }
+      @visits_since_disruption(bin) == earlier + Int(bin == @current())
     }
   }
 
@@ -169,16 +169,16 @@ pub fn Tuner.propose(edit self, to: Bin, random: F64, log_ratio: F64 = 0.0) -> B
     }
   }
 
-  prove if was_valid { @tests_only_visits_since_cutoff() }
-  prove if was_valid and @has_passed_since_disruption { @has_enough_visits_since_cutoff() }
+  prove if was_valid { @tests_only_visits_since_disruption() }
+  prove if was_valid and @has_passed_since_disruption { @has_enough_visits_since_disruption() }
 
   @shrink_step_if_even()
   prove @longest_tour() == max(before.longest_tour(), before.tours.under_way.size + 1)
   prove if was_valid { @tour_awaits_only_unvisited_bins() }
   prove if was_valid { @has_sound_step() }
   prove if was_valid { @has_bounded_penalties() }
-  prove if was_valid { @tests_only_visits_since_cutoff() }
-  prove if was_valid and @has_passed_since_disruption { @has_enough_visits_since_cutoff() }
+  prove if was_valid { @tests_only_visits_since_disruption() }
+  prove if was_valid and @has_passed_since_disruption { @has_enough_visits_since_disruption() }
   is_accepted
 }
 
@@ -195,7 +195,9 @@ pub fn Tuner.add_bin(edit self, bin: Bin) {
       and not @is_settled()
       and not @has_passed_since_disruption
       and @tours.waits == before.tours.waits + [0]
-      and every other: Bin { @test_visits(other) == 0 }
+      and every other: Bin {
+        @test_visits(other) == 0 and @visits_since_disruption(other) == 0
+      }
   }
 
   claim identical(@options, before.options) and @proposals == before.proposals
@@ -205,7 +207,6 @@ pub fn Tuner.add_bin(edit self, bin: Bin) {
   claim if before.is_valid() {
     every other: Bin {
       @visits(other) == before.visits(other)
-        and @visits_since_cutoff(other) == before.visits_since_cutoff(other)
         and identical(@penalty_or_guess(other), before.penalty_or_guess(other))
     }
   }
@@ -262,7 +263,7 @@ pub fn Tuner.drop_bin(edit self, bin: Bin) -> Bool {
       and @longest_tour() == 0
       and @tours.under_way == []
       and every other: Bin {
-        @test_visits(other) == 0 and @visits_since_cutoff(other) == 0
+        @test_visits(other) == 0 and @visits_since_disruption(other) == 0
       }
   }
 
@@ -281,13 +282,12 @@ pub fn Tuner.drop_bin(edit self, bin: Bin) -> Bool {
   prove identical(@tallies.values(), before.tallies.values().without(position))
   prove if was_valid { @visits_add_up() }
   proof filter_drops_one(before.bins(), position, other => other != bin)
-  @tallies_at_cutoff = proof_only(@tallies)
   if position < @position { @position -= 1 }
 
   guards.restate_for_release(@histogram.counts.size > 1 and @tours.is_missing.size > 1)
   @histogram.drop_bin()
   @tours.drop_bin()
-  @has_passed_since_disruption = false
+  @disrupt_test()
   true
 }
 
@@ -315,12 +315,12 @@ inline fn Tuner.current_penalty(self) -> Penalty {
 inline fn Tuner.record_forced_move(edit self) {
   @disrupt_test()
   @forced_moves += 1
-  @tallies_at_cutoff = proof_only(@tallies)
 }
 
 inline fn Tuner.disrupt_test(edit self) {
   @histogram.restart()
   @has_passed_since_disruption = false
+  @tallies_at_disruption = proof_only(@tallies)
 }
 
 inline fn Tuner.visit_current(edit self) {

@@ -29,7 +29,7 @@ pub fn Tuner.is_settled(self) -> Bool {
   }
 
   // A walk can't settle on the strength of where its forced moves put it.
-  claim if @is_valid() and result { @has_enough_visits_since_cutoff() }
+  claim if @is_valid() and result { @has_enough_visits_since_disruption() }
 
   @has_passed_since_disruption
     and @step() <= @options.final_step

@@ -9,8 +9,8 @@ pub spec fn Tuner.is_valid(self) -> Bool {
     and @visits_add_up()
     and @has_sound_step()
     and @has_bounded_penalties()
-    and @tests_only_visits_since_cutoff()
-    and if @has_passed_since_disruption { @has_enough_visits_since_cutoff() }
+    and @tests_only_visits_since_disruption()
+    and if @has_passed_since_disruption { @has_enough_visits_since_disruption() }
 }
 
 spec fn Tuner.has_place_for_each_bin(self) -> Bool {
@@ -40,9 +40,9 @@ spec fn Tuner.has_bounded_penalties(self) -> Bool {
   every _, tally in @tallies { tally.penalty <= @proposals * penalties.one }
 }
 
-// No visit from before the cutoff counts toward the test that's under way.
-spec fn Tuner.tests_only_visits_since_cutoff(self) -> Bool {
-  every bin: Bin { @test_visits(bin) <= @visits_since_cutoff(bin) }
+// No visit from before the last disruption counts toward the test that's under way.
+spec fn Tuner.tests_only_visits_since_disruption(self) -> Bool {
+  every bin: Bin { @test_visits(bin) <= @visits_since_disruption(bin) }
 }
 
 // A bin that isn't known yet would start level with the current one.
@@ -78,15 +78,15 @@ spec fn Tuner.has_gone_unvisited(self, position: Int, proposals: Int) -> Bool {
   @tours.waits[position] >= proposals or @tallies.values()[position].visits == 0
 }
 
-// A bin's visits since the last drop or forced move, including that move's own, or else all told.
-spec fn Tuner.visits_since_cutoff(self, bin: Bin) -> Int {
-  @visits(bin) - (@tallies_at_cutoff.get(bin)?.visits else 0)
+// A bin's visits since the last disruption, including that proposal's own, or else all told.
+spec fn Tuner.visits_since_disruption(self, bin: Bin) -> Int {
+  @visits(bin) - (@tallies_at_disruption.get(bin)?.visits else 0)
 }
 
-// Since the cutoff, every known bin has had as many visits as a pass at the previous step needs.
-spec fn Tuner.has_enough_visits_since_cutoff(self) -> Bool {
+// Since then, every known bin has had as many visits as a pass at the previous step needs.
+spec fn Tuner.has_enough_visits_since_disruption(self) -> Bool {
   every bin, _ in @tallies {
-    @visits_since_cutoff(bin) >= max(@options.min_visits, @inverse_step / 2)
+    @visits_since_disruption(bin) >= max(@options.min_visits, @inverse_step / 2)
   }
 }
 
