@@ -9,7 +9,7 @@ pub module
 must only panic explicitly
 
 part tuner, tuner_answers, tuner_terms, saved_tuner
-part proofs/lists, proofs/reloading
+part proofs/tuning, proofs/reloading
 
 import bytes { Anywhere, Bytes }
 import ./final_run

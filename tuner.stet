@@ -68,117 +68,35 @@ pub fn Tuner.new(start: Bin, options: Options = Options {}) -> Tuner<Bin> {
 pub fn Tuner.propose(edit self, to: Bin, random: F64, log_ratio: F64 = 0.0) -> Bool
     fails InvalidProposal {
   spec before = old self
-  spec was_valid = before.is_valid()
-  spec discovers = not before.tallies.has(to) and log_ratio != -F64.infinity()
-  spec forces = log_ratio == F64.infinity()
-  spec disrupts = discovers or forces
+  spec disrupts = before.is_disrupted_by(to, log_ratio)
 
   claim succeeds == acceptance.are_good_numbers(random, log_ratio)
   claim (fails :random_out_of_range) == not (0.0 <= random <= 1.0)
   claim if fails { identical(self, before) }
-  claim identical(@options, before.options)
-  claim @longest_tour() >= before.longest_tour()
-
   claim if succeeds {
-    @current() == if result { to } else { before.current() }
+    @has_moved(before, to, log_ratio, result)
+      and @has_counted_proposal(before, log_ratio)
+      and @has_counted_from_disruption(before, disrupts)
   }
 
-  claim if succeeds {
-    @bins() == if discovers { before.bins() + [to] } else { before.bins() }
+  claim if succeeds and before.is_valid() {
+    result == before.would_accept(to, random, log_ratio)
+      and @has_one_more_penalty_than(before)
+      and @has_tested_visit(before, disrupts)
+      and @has_toured_visit(before)
   }
 
-  claim if succeeds { @forced_moves == before.forced_moves + Int(forces) }
-  claim if succeeds { @has_one_more_visit_than(before) }
-  claim if was_valid and succeeds { @has_one_more_penalty_than(before) }
-  claim if was_valid and succeeds { @has_tested_visit(before, disrupts) }
-  claim if was_valid and succeeds { @has_waited_one_more_than(before) }
-  claim if was_valid and succeeds {
-    @tours.has_extended_tour(before.tours, @position, @bins().size)
-      and @longest_tour() == @tours.longest
-  }
-
-  claim if succeeds {
-    @has_passed_since_disruption
-      == (@inverse_step > before.inverse_step
-        or (before.has_passed_since_disruption and not disrupts))
-  }
-
-  claim if succeeds {
-    every bin: Bin {
-      earlier = if disrupts { 0 } else { before.visits_since_disruption(bin) }
-      @visits_since_disruption(bin) == earlier + Int(bin == @current())
-    }
-  }
-
-  // The counts that a user sees are those since the test last restarted.
-  claim if was_valid and succeeds {
-    every bin: Bin {
-      earlier = if disrupts { 0 } else { before.test_visits(bin) }
-      has_passed = @inverse_step > before.inverse_step
-      @test_visits(bin) == if has_passed { 0 } else { earlier + Int(bin == @current()) }
-    }
-  }
-
-  // However long tuning has gone on, and however fine the step, a visit is never lost to rounding.
-  claim if was_valid and succeeds {
-    @penalty_or_guess(@current()) > before.penalty_or_guess(@current())
-  }
-
-  // The longest tour delays settling, so it only grows while a bin goes unvisited for that long.
-  claim if was_valid and @longest_tour() > before.longest_tour() {
-    any position in 0..before.tallies.size {
-      before.has_gone_unvisited(position, @longest_tour() - 1)
-    }
-  }
-
-  claim if was_valid and succeeds and @inverse_step == before.inverse_step {
-    @is_settled() == (before.is_settled() and not disrupts and @is_step_fine_enough())
-  }
-
-  claim if was_valid and succeeds {
-    log_bias =
-      penalties.difference(before.penalty_or_guess(before.current()), before.penalty_or_guess(to))
-    if log_ratio == -F64.infinity() {
-      not result
-    } else {
-      result == acceptance.accepts(log_bias, log_ratio, random)
-    }
-  }
-
-  prove if was_valid {
-    any position in 0..@tallies.size { @has_gone_unvisited(position, @tours.under_way.size) }
+  claim if succeeds and before.is_valid() { @has_done_no_harm(before, disrupts) } by {
+    rules_do_no_harm(before, self, to, log_ratio, result)
   }
 
   acceptance.validate(random, log_ratio)
-  if acceptance.is_forced(log_ratio) { @record_forced_move() }
-
-  // An impossible move discovers nothing, since a bin with no way in would fail the test forever.
-  target = if acceptance.is_possible(log_ratio) { @find_or_discover(to) } else { @position }
-  log_bias = penalties.difference(@current_penalty(), @tallies.value_at(target).penalty)
-  is_accepted = acceptance.accepts(log_bias, log_ratio, random)
-  if is_accepted { @position = target }
-
+  is_accepted = @choose_bin(to, random, log_ratio)
   @visit_current()
-  prove if was_valid { @has_place_for_each_bin() and @visits_add_up() }
-  prove if was_valid { @histogram.counts == @judged_visits(before, disrupts) }
-  prove if was_valid { @has_sound_step() }
-  prove if was_valid {
-    every bin: Bin {
-      earlier = if disrupts { 0 } else { before.test_visits(bin) }
-      @test_visits(bin) == earlier + Int(bin == @current())
-    }
-  }
 
-  prove if was_valid { @tests_only_visits_since_disruption() }
-  prove if was_valid and @has_passed_since_disruption { @has_enough_visits_since_disruption() }
-
+  // This step keeps the search short.
+  prove if before.is_valid() { @histogram.counts == @judged_visits(before, disrupts) }
   @shrink_step_if_even()
-  prove @longest_tour() == max(before.longest_tour(), before.tours.under_way.size + 1)
-  prove if was_valid { @tour_awaits_only_unvisited_bins() }
-  prove if was_valid { @has_sound_step() }
-  prove if was_valid { @has_bounded_penalties() }
-  prove if was_valid { @tests_only_visits_since_disruption() }
-  prove if was_valid and @has_passed_since_disruption { @has_enough_visits_since_disruption() }
   is_accepted
 }
 
@@ -188,27 +106,16 @@ pub fn Tuner.propose(edit self, to: Bin, random: F64, log_ratio: F64 = 0.0) -> B
 pub fn Tuner.add_bin(edit self, bin: Bin) {
   spec before = old self
 
+  claim @has_same_progress_as(before)
+  claim @longest_tour() == before.longest_tour() and @tours.under_way == before.tours.under_way
   claim if before.tallies.has(bin) {
     identical(self, before)
   } else if before.is_valid() {
     @bins() == before.bins() + [bin]
-      and not @is_settled()
-      and not @has_passed_since_disruption
+      and @current() == before.current()
       and @tours.waits == before.tours.waits + [0]
-      and every other: Bin {
-        @test_visits(other) == 0 and @visits_since_disruption(other) == 0
-      }
-  }
-
-  claim identical(@options, before.options) and @proposals == before.proposals
-  claim @forced_moves == before.forced_moves and @inverse_step == before.inverse_step
-  claim if before.is_valid() { @current() == before.current() }
-  claim @longest_tour() == before.longest_tour() and @tours.under_way == before.tours.under_way
-  claim if before.is_valid() {
-    every other: Bin {
-      @visits(other) == before.visits(other)
-        and identical(@penalty_or_guess(other), before.penalty_or_guess(other))
-    }
+      and @is_just_disrupted()
+      and every other: Bin { @has_same_tally_as(before, other) }
   }
 
   _ = @find_or_discover(bin)
@@ -222,48 +129,15 @@ pub fn Tuner.add_bin(edit self, bin: Bin) {
 // refused move has to count for that bin. It takes time in proportion to the known bins.
 pub fn Tuner.drop_bin(edit self, bin: Bin) -> Bool {
   spec before = old self
-  spec was_valid = before.is_valid()
 
-  claim if was_valid {
+  claim @has_same_progress_as(before)
+  claim if result { @has_forgotten(before, bin) } else { identical(self, before) }
+  claim if before.is_valid() {
     result == (before.bins().has(bin) and bin != before.current())
-  }
-
-  claim if not result { identical(self, before) }
-  claim identical(@options, before.options) and @proposals == before.proposals
-  claim @forced_moves == before.forced_moves and @inverse_step == before.inverse_step
-  claim if was_valid { @current() == before.current() }
-  claim if was_valid {
-    every other: Bin {
-      other == bin
-        or (@visits(other) == before.visits(other)
-          and identical(@penalty_or_guess(other), before.penalty_or_guess(other)))
-    }
-  }
-
-  claim if result {
-    @bins() == before.bins().filter(other => other != bin)
-      and @visits(bin) == 0
-      and @penalty(bin) is none
-  }
-
-  claim if result and before.tallies.position(bin) is some(at) {
-    @bins() == before.bins().without(at)
-      and identical(@tallies.values(), before.tallies.values().without(at))
-      and @position == before.position - Int(at < before.position)
-  }
-
-  // The test and the tours have a place for each bin that's left, and for no other.
-  claim if was_valid and result {
-    @histogram.counts.size == before.bins().size - 1 and @tours.waits.size == before.bins().size - 1
-  }
-
-  claim if was_valid and result {
-    not @is_settled()
-      and not @has_passed_since_disruption
-      and @longest_tour() == 0
-      and @tours.under_way == []
-      and every other: Bin {
-        @test_visits(other) == 0 and @visits_since_disruption(other) == 0
+      and @current() == before.current()
+      and every other: Bin { other == bin or @has_same_tally_as(before, other) }
+      and if result {
+        @is_just_disrupted() and @has_fresh_tours_for(before.bins().size - 1)
       }
   }
 
@@ -274,14 +148,7 @@ pub fn Tuner.drop_bin(edit self, bin: Bin) -> Bool {
   @dropped_visits = Size.of(@dropped_visits + visits) else guards.unreachable()
   @proposals_at_last_drop = @proposals
   @tallies.retain((other, _) => other != bin)
-  prove identical(@tallies.entry_list(), before.tallies.entry_list().without(position)) by {
-    filter_drops_one(before.tallies.entry_list(), position, entry => entry.key != bin)
-  }
-
-  prove @tallies.keys() == before.bins().without(position)
-  prove identical(@tallies.values(), before.tallies.values().without(position))
-  prove if was_valid { @visits_add_up() }
-  proof filter_drops_one(before.bins(), position, other => other != bin)
+  proof retain_drops_one(before.tallies, @tallies, bin, position)
   if position < @position { @position -= 1 }
 
   guards.restate_for_release(@histogram.counts.size > 1 and @tours.is_missing.size > 1)
@@ -291,7 +158,72 @@ pub fn Tuner.drop_bin(edit self, bin: Bin) -> Bool {
   true
 }
 
-// These helpers are inline so that the prover follows `propose` through all of them.
+// The three stages of a proposal, and their helpers. The stages' claims only let the proof of
+// `propose` go one stage at a time. They're all inline, since it's in the user's inner loop.
+
+// Moves the walk if the proposal is accepted, and returns whether it was.
+inline fn Tuner.choose_bin(edit self, to: Bin, random: F64, log_ratio: F64) -> Bool {
+  spec before = old self
+  spec disrupts = before.is_disrupted_by(to, log_ratio)
+
+  require not log_ratio.is_nan()
+
+  claim if before.is_valid() { @is_valid() }
+  claim if before.is_valid() { result == before.would_accept(to, random, log_ratio) }
+  claim @has_moved(before, to, log_ratio, result)
+  claim every bin: Bin { @visits(bin) == before.visits(bin) }
+  claim @tours.longest == before.tours.longest and @tours.under_way == before.tours.under_way
+  claim @tours.waits
+    == before.tours.waits + if before.would_discover(to, log_ratio) { [0] } else { [] }
+  claim if disrupts {
+    @is_just_disrupted() and every count in @histogram.counts { count == 0 }
+  } else {
+    identical(self, Tuner { ..before, position: @position })
+  }
+
+  if acceptance.is_forced(log_ratio) { @record_forced_move() }
+
+  // An impossible move discovers nothing, since a bin with no way in would fail the test forever.
+  target = if acceptance.is_possible(log_ratio) { @find_or_discover(to) } else { @position }
+  prove if before.is_valid() { @is_valid() }
+  log_bias = penalties.difference(@current_penalty(), @tallies.value_at(target).penalty)
+  is_accepted = acceptance.accepts(log_bias, log_ratio, random)
+  if is_accepted { @position = target }
+  is_accepted
+}
+
+inline fn Tuner.visit_current(edit self) {
+  spec before = old self
+
+  claim @has_counted_from_disruption(before, false)
+  claim if before.is_valid() {
+    @is_valid() and @has_toured_visit(before) and @histogram.counts == @judged_visits(before, false)
+  }
+
+  @proposals += 1
+  guards.restate_for_release(@inverse_step > 0)
+  edit tally = @tallies.value_at(@position)
+  tally.penalty =
+    Penalty.of(tally.penalty + penalties.of_step(@inverse_step)) else guards.unreachable()
+  tally.visits += 1
+  guards.restate_for_release(@position < @histogram.counts.size)
+  @histogram.add_visit(@position)
+  guards.restate_for_release(@position < @tours.is_missing.size)
+  @tours.add_visit(@position)
+}
+
+inline fn Tuner.shrink_step_if_even(edit self) {
+  claim if (old self).is_valid() { @is_valid() }
+  claim @has_judged(old @histogram.counts, old @inverse_step)
+
+  // With a fixed minimum, the step could shrink faster than it corrects the penalties.
+  min_visits = max(@options.min_visits, @inverse_step)
+  if not @histogram.passes_test(@options.evenness_percent, min_visits) { return }
+
+  @inverse_step = Size.of(2 * @inverse_step) else guards.unreachable()
+  @histogram.restart()
+  @has_passed_since_disruption = true
+}
 
 // Returns the bin's position.
 inline fn Tuner.find_or_discover(edit self, bin: Bin) -> Size {
@@ -321,27 +253,4 @@ inline fn Tuner.disrupt_test(edit self) {
   @histogram.restart()
   @has_passed_since_disruption = false
   @tallies_at_disruption = proof_only(@tallies)
-}
-
-inline fn Tuner.visit_current(edit self) {
-  @proposals += 1
-  guards.restate_for_release(@inverse_step > 0)
-  edit tally = @tallies.value_at(@position)
-  tally.penalty =
-    Penalty.of(tally.penalty + penalties.of_step(@inverse_step)) else guards.unreachable()
-  tally.visits += 1
-  guards.restate_for_release(@position < @histogram.counts.size)
-  @histogram.add_visit(@position)
-  guards.restate_for_release(@position < @tours.is_missing.size)
-  @tours.add_visit(@position)
-}
-
-inline fn Tuner.shrink_step_if_even(edit self) {
-  // With a fixed minimum, the step could shrink faster than it corrects the penalties.
-  min_visits = max(@options.min_visits, @inverse_step)
-  if not @histogram.passes_test(@options.evenness_percent, min_visits) { return }
-
-  @inverse_step = Size.of(2 * @inverse_step) else guards.unreachable()
-  @histogram.restart()
-  @has_passed_since_disruption = true
 }

@@ -52,15 +52,19 @@ pub fn Tuner.estimates(self) -> Map<Bin, Estimate> {
   largest = @largest_penalty()
   visited = @tallies.filter((_, tally) => tally.visits > 0)
   logs = visited.map((bin, tally) => (bin, penalties.difference(tally.penalty, largest)))
-  spec bins = logs.map(pair => pair.0)
-  prove every bin, tally in visited { identical(@tallies.get(bin), some(tally)) }
-  prove bins == visited.keys()
-  prove every bin: Bin { bins.has(bin) == (@visits(bin) > 0) }
-  prove identical(
-    logs.map(pair => pair.1),
-    bins.map(bin => penalties.difference(@penalty_or_guess(bin), largest)),
-  )
-  prove logs.all_distinct(pair => pair.0)
+
+  proof {
+    spec bins = logs.map(pair => pair.0)
+    prove every bin, tally in visited { identical(@tallies.get(bin), some(tally)) }
+    prove bins == visited.keys()
+    prove every bin: Bin { bins.has(bin) == (@visits(bin) > 0) }
+    prove identical(
+      logs.map(pair => pair.1),
+      bins.map(bin => penalties.difference(@penalty_or_guess(bin), largest)),
+    )
+    prove logs.all_distinct(pair => pair.0)
+  }
+
   shares.from_logs(logs)
 }
 
@@ -97,16 +101,19 @@ pub fn Tuner.freeze(self) -> Weights<Bin> {
     @tallies.entry_list(),
     entry => (entry.key, penalties.difference(largest, entry.value.penalty)),
   )
-  prove every bin, tally in @tallies {
-    identical(log_weights.get(bin), some(penalties.to_float(largest - tally.penalty)))
-  }
 
-  prove every bin, tally in @tallies {
-    every other, other_tally in @tallies {
-      if tally.penalty <= other_tally.penalty { log_weights[bin] >= log_weights[other] }
+  proof {
+    prove every bin, tally in @tallies {
+      identical(log_weights.get(bin), some(penalties.to_float(largest - tally.penalty)))
     }
-  } by {
-    penalties.to_float_keeps_order(largest - other_tally.penalty, largest - tally.penalty)
+
+    prove every bin, tally in @tallies {
+      every other, other_tally in @tallies {
+        if tally.penalty <= other_tally.penalty { log_weights[bin] >= log_weights[other] }
+      }
+    } by {
+      penalties.to_float_keeps_order(largest - other_tally.penalty, largest - tally.penalty)
+    }
   }
 
   // The first claim rules this panic out, whether or not the tuner is valid.

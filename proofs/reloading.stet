@@ -173,7 +173,7 @@ fn propose_to<Bin: Key + Copy + Owned>(
   claim if fails { identical(tuner, before) }
   claim succeeds == acceptance.are_good_numbers(random, log_ratio)
   claim if was_valid and succeeds {
-    tuner.is_valid() and tuner.has_moved(before, to, random, log_ratio, result)
+    tuner.is_valid() and tuner.has_decided(before, to, random, log_ratio, result)
   }
 
   claim if succeeds {
@@ -236,11 +236,7 @@ internal spec fn Tuner.is_twin_of(self, other: Tuner<Bin>) -> Bool {
     and identical(@to_saved(), other.to_saved())
 }
 
-spec fn Tuner.is_disrupted_by(self, to: Bin, log_ratio: F64) -> Bool {
-  log_ratio == F64.infinity() or (log_ratio != -F64.infinity() and not @tallies.has(to))
-}
-
-spec fn Tuner.has_moved(
+spec fn Tuner.has_decided(
   self,
   before: Tuner<Bin>,
   to: Bin,
@@ -250,12 +246,8 @@ spec fn Tuner.has_moved(
 ) -> Bool {
   opaque
 
-  discovers = not before.tallies.has(to) and log_ratio != -F64.infinity()
-  log_bias =
-    penalties.difference(before.penalty_or_guess(before.current()), before.penalty_or_guess(to))
-  is_accepted == (log_ratio != -F64.infinity() and acceptance.accepts(log_bias, log_ratio, random))
-    and @current() == (if is_accepted { to } else { before.current() })
-    and @bins() == if discovers { before.bins() + [to] } else { before.bins() }
+  is_accepted == before.would_accept(to, random, log_ratio)
+    and @has_moved(before, to, log_ratio, is_accepted)
 }
 
 spec fn SavedTuner.has_added(self, before: SavedTuner) -> Bool {
@@ -367,8 +359,8 @@ proof fn twins_move_alike<Bin: Key + Copy + Owned>(
   b_accepts: Bool,
 ) {
   require a_before.is_twin_of(b_before) and a.is_valid() and b.is_valid()
-  require a.has_moved(a_before, to, random, log_ratio, a_accepts)
-  require b.has_moved(b_before, to, random, log_ratio, b_accepts)
+  require a.has_decided(a_before, to, random, log_ratio, a_accepts)
+  require b.has_decided(b_before, to, random, log_ratio, b_accepts)
 
   claim a_accepts == b_accepts and a.bins() == b.bins() and a.position == b.position
   claim a_before.is_disrupted_by(to, log_ratio) == b_before.is_disrupted_by(to, log_ratio)
