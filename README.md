@@ -348,7 +348,7 @@ These are proved for two types of bin: Int, and a record that holds a text and a
 - Whatever `save` returns loads. A final run loads as the same value. A tuner loads as one that gives the same answers as the original, and still does after any proposals, added bins and drops.
 - Loading fails for a save that's cut short, has bytes added or any one byte changed, or is of the other kind. No bytes make it panic.
 - Whatever loads keeps the rules above from then on, and can be saved and loaded again.
-- Its numbers agree with each other. Its visits, with any that were dropped, add up to its proposals, and it has no more forced moves than proposals. saved_tuner.stet has the further checks on a tuner's step, penalties, test and tours.
+- Its numbers agree with each other. Its visits, with any that were dropped, add up to its proposals, and it has no more forced moves than proposals. save_checks.stet has the further checks on a tuner's step, penalties, test and tours.
 
 **Pooling:**
 - It succeeds exactly when every run has the first one's weights and no forced move, and the proposals total at most 2^56.

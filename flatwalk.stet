@@ -8,7 +8,7 @@ pub module
 
 must only panic explicitly
 
-part tuner, tuner_answers, tuner_terms, saved_tuner
+part tuner, tuner_answers, tuner_terms, saved_tuner, save_checks
 part proofs/tuning, proofs/reloading
 
 import bytes { Anywhere, Bytes }

@@ -28,11 +28,11 @@ fn call_everything<Bin: Key + Copy + Owned + Bytes<Anywhere>>(bin: Bin) {
 }
 
 fn call_reloading_proofs<Bin: Key + Copy + Owned + Bytes<Anywhere>>(bin: Bin) {
-  var tuner = Tuner.new(bin), twin = flatwalk.starts_sound(bin, tuner.options)
+  var tuner = Tuner.new(bin), twin = flatwalk.starts_consistent(bin, tuner.options)
   flatwalk.twins_add_alike(edit tuner, edit twin, bin)
   _ = flatwalk.twins_drop_alike(edit tuner, edit twin, bin)
   _ = flatwalk.twins_propose_alike(edit tuner, edit twin, bin, 0.5, 0.0)
-  _ = flatwalk.proposing_stays_sound(edit tuner, bin, 0.5, 0.0)
+  _ = flatwalk.proposing_stays_consistent(edit tuner, bin, 0.5, 0.0)
   _ = (reload_tuner(tuner), load_tuner<Bin>([]), load_run<Bin>([]))
   _ = reload_run(FinalRun.new(tuner.freeze(), bin))
 
@@ -40,9 +40,9 @@ fn call_reloading_proofs<Bin: Key + Copy + Owned + Bytes<Anywhere>>(bin: Bin) {
   proof flatwalk.twins_answer_alike(tuner, tuner, bin)
 }
 
-// A sound save loads as the tuner's twin. proofs/reloading.stet has the rest of the argument.
+// A consistent save loads as the tuner's twin. proofs/reloading.stet has the rest of the argument.
 fn reload_tuner<Bin: Key + Copy + Owned + Bytes<Anywhere>>(tuner: Tuner<Bin>) -> Tuner<Bin> {
-  claim if tuner.has_sound_save() {
+  claim if tuner.has_consistent_save() {
     (fails TooDeep {}) or (succeeds and result.is_twin_of(tuner))
   }
 
@@ -57,7 +57,9 @@ fn reload_tuner<Bin: Key + Copy + Owned + Bytes<Anywhere>>(tuner: Tuner<Bin>) ->
 
 fn load_tuner<Bin: Key + Copy + Owned + Bytes<Anywhere>>(save: [u8]) -> Tuner<Bin> {
   claim never panics
-  claim if succeeds { envelope.is_intact(:tuner, save) and result.has_sound_save() }
+  claim if succeeds {
+    envelope.is_intact(:tuner, save) and result.has_consistent_save()
+  }
 
   Tuner<Bin>.load(save)
 }

@@ -9,7 +9,7 @@ pub spec fn Tuner.is_valid(self) -> Bool {
   @has_place_for_each_bin()
     and @tour_awaits_only_unvisited_bins()
     and @visits_add_up()
-    and @has_sound_step()
+    and @has_bounded_step()
     and @has_bounded_penalties()
     and @tests_only_visits_since_disruption()
     and if @has_passed_since_disruption { @has_enough_visits_since_disruption() }
@@ -33,7 +33,7 @@ spec fn Tuner.visits_add_up(self) -> Bool {
 
 // However long the walk idles, the step is never less than 1 / (proposals + 1). A power of two
 // keeps it exact.
-spec fn Tuner.has_sound_step(self) -> Bool {
+spec fn Tuner.has_bounded_step(self) -> Bool {
   1 <= @inverse_step <= 1 + @proposals - @histogram.counts.sum() and @inverse_step.is_power_of_two()
 }
 

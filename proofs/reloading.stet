@@ -2,16 +2,16 @@
 
 part of flatwalk
 
-// Every tuner's save is sound, since each way to make or change a tuner leaves it so.
+// Every tuner's save is consistent, since each way to make or change a tuner leaves it so.
 
-internal fn starts_sound<Bin: Key + Copy + Owned>(start: Bin, options: Options) -> Tuner<Bin> {
-  claim result.has_sound_save()
+internal fn starts_consistent<Bin: Key + Copy + Owned>(start: Bin, options: Options) -> Tuner<Bin> {
+  claim result.has_consistent_save()
 
   Tuner.new(start, options)
 }
 
-internal fn adding_stays_sound<Bin: Key + Copy + Owned>(edit tuner: Tuner<Bin>, bin: Bin) {
-  claim if (old tuner).has_sound_save() { tuner.has_sound_save() }
+internal fn adding_stays_consistent<Bin: Key + Copy + Owned>(edit tuner: Tuner<Bin>, bin: Bin) {
+  claim if (old tuner).has_consistent_save() { tuner.has_consistent_save() }
   claim if (old tuner).tallies.has(bin) {
     identical(tuner, old tuner)
   } else if (old tuner).is_valid() {
@@ -24,19 +24,19 @@ internal fn adding_stays_sound<Bin: Key + Copy + Owned>(edit tuner: Tuner<Bin>, 
   tuner.add_bin(bin)
   after = tuner.to_saved()
   prove if (old tuner).is_valid() and not (old tuner).tallies.has(bin) { after.has_added(before) }
-  prove if before.is_sound() and after.has_added(before) { after.is_sound() } by {
+  prove if before.is_consistent() and after.has_added(before) { after.is_consistent() } by {
     adding_keeps_rules(before, after)
   }
 }
 
-internal fn dropping_stays_sound<Bin: Key + Copy + Owned>(
+internal fn dropping_stays_consistent<Bin: Key + Copy + Owned>(
   edit tuner: Tuner<Bin>,
   bin: Bin,
 ) -> Bool {
   spec earlier = old tuner
   spec at = earlier.tallies.position(bin) else 0
 
-  claim if earlier.has_sound_save() { tuner.has_sound_save() }
+  claim if earlier.has_consistent_save() { tuner.has_consistent_save() }
   claim if earlier.is_valid() {
     result == (earlier.tallies.has(bin) and bin != earlier.current())
   }
@@ -53,31 +53,32 @@ internal fn dropping_stays_sound<Bin: Key + Copy + Owned>(
   was_dropped = tuner.drop_bin(bin)
   after = tuner.to_saved()
   prove if earlier.is_valid() and was_dropped { after.has_dropped(before, at) }
-  prove if earlier.has_sound_save() and was_dropped { after.is_sound() } by {
+  prove if earlier.has_consistent_save() and was_dropped { after.is_consistent() } by {
     dropping_keeps_rules(before, after, at)
   }
 
   was_dropped
 }
 
-internal fn proposing_stays_sound<Bin: Key + Copy + Owned>(
+internal fn proposing_stays_consistent<Bin: Key + Copy + Owned>(
   edit tuner: Tuner<Bin>,
   to: Bin,
   random: F64,
   log_ratio: F64,
 ) -> Bool fails InvalidProposal {
-  claim if (old tuner).has_sound_save() { tuner.has_sound_save() }
+  claim if (old tuner).has_consistent_save() { tuner.has_consistent_save() }
 
   before = tuner.to_saved()
   spec disrupts = tuner.is_disrupted_by(to, log_ratio)
   is_accepted = propose_to(edit tuner, to, random, log_ratio)
   after = tuner.to_saved()
   prove tours.is_possible(tuner.tours.longest, tuner.tours.length, tuner.tours.is_missing)
-  prove if (old tuner).has_sound_save() { after.is_sound() } by {
+  prove if (old tuner).has_consistent_save() { after.is_consistent() } by {
     visit_keeps_penalty_rules(before, after, disrupts)
     visit_keeps_test_rules(before, after, disrupts)
-    visit_keeps_disruption_rule(before, after, disrupts)
+    visit_keeps_disruption_rules(before, after, disrupts)
     visit_keeps_tour_rules(before, after, disrupts)
+    visit_keeps_oldest_bin_rules(before, after, disrupts)
   }
 
   is_accepted
@@ -115,8 +116,8 @@ internal fn twins_add_alike<Bin: Key + Copy + Owned>(
 ) {
   claim if (old a).is_twin_of(old b) { a.is_twin_of(b) }
 
-  adding_stays_sound(edit a, bin)
-  adding_stays_sound(edit b, bin)
+  adding_stays_consistent(edit a, bin)
+  adding_stays_consistent(edit b, bin)
 }
 
 internal fn twins_drop_alike<Bin: Key + Copy + Owned>(
@@ -127,7 +128,7 @@ internal fn twins_drop_alike<Bin: Key + Copy + Owned>(
   claim if (old a).is_twin_of(old b) { a.is_twin_of(b) and result }
 
   proof twins_have_same_tallies(a, b)
-  dropping_stays_sound(edit a, bin) == dropping_stays_sound(edit b, bin)
+  dropping_stays_consistent(edit a, bin) == dropping_stays_consistent(edit b, bin)
 }
 
 internal proof fn twins_answer_alike<Bin: Key + Copy + Owned>(
@@ -227,7 +228,9 @@ fn propose_to<Bin: Key + Copy + Owned>(
   is_accepted
 }
 
-internal spec fn Tuner.has_sound_save(self) -> Bool { @is_valid() and @to_saved().is_sound() }
+internal spec fn Tuner.has_consistent_save(self) -> Bool {
+  @is_valid() and @to_saved().is_consistent()
+}
 
 internal spec fn Tuner.is_twin_of(self, other: Tuner<Bin>) -> Bool {
   @is_valid()
@@ -392,17 +395,17 @@ proof fn only_one_follows(
 }
 
 proof fn adding_keeps_rules(before: SavedTuner, after: SavedTuner) {
-  require before.is_sound() and after.has_added(before)
+  require before.is_consistent() and after.has_added(before)
 
-  claim after.keeps_penalty_rules() and after.keeps_test_rules() and after.keeps_disruption_rule()
-  claim after.keeps_tour_rules() and after.keeps_position_rules()
+  claim after.keeps_penalty_rules() and after.keeps_test_rules() and after.keeps_disruption_rules()
+  claim after.keeps_tour_rules() and after.keeps_position_rules() and after.keeps_oldest_bin_rules()
 }
 
 proof fn dropping_keeps_rules(before: SavedTuner, after: SavedTuner, at: Int) {
-  require before.is_sound() and after.has_dropped(before, at)
+  require before.is_consistent() and after.has_dropped(before, at)
 
-  claim after.keeps_penalty_rules() and after.keeps_test_rules() and after.keeps_disruption_rule()
-  claim after.keeps_tour_rules() and after.keeps_position_rules()
+  claim after.keeps_penalty_rules() and after.keeps_test_rules() and after.keeps_disruption_rules()
+  claim after.keeps_tour_rules() and after.keeps_position_rules() and after.keeps_oldest_bin_rules()
 }
 
 proof fn visit_keeps_penalty_rules(before: SavedTuner, after: SavedTuner, disrupts: Bool) {
@@ -429,11 +432,11 @@ proof fn visit_keeps_test_rules(before: SavedTuner, after: SavedTuner, disrupts:
   claim after.keeps_test_rules()
 }
 
-proof fn visit_keeps_disruption_rule(before: SavedTuner, after: SavedTuner, disrupts: Bool) {
-  require before.keeps_disruption_rule() and after.follows(before, disrupts)
+proof fn visit_keeps_disruption_rules(before: SavedTuner, after: SavedTuner, disrupts: Bool) {
+  require before.keeps_disruption_rules() and after.follows(before, disrupts)
   require after.forced_moves <= if disrupts { after.proposals } else { before.forced_moves }
 
-  claim after.keeps_disruption_rule()
+  claim after.keeps_disruption_rules()
 
   judged = after.judged_visits(before, disrupts)
   earlier = if disrupts {
@@ -462,6 +465,12 @@ proof fn visit_keeps_tour_rules(before: SavedTuner, after: SavedTuner, disrupts:
     seen_visits_grow(before, after, after.tallies.size)
     prove after.tour_length <= after.visits_to_seen_before(after.tallies.size)
   }
+}
+
+proof fn visit_keeps_oldest_bin_rules(before: SavedTuner, after: SavedTuner, disrupts: Bool) {
+  require before.is_consistent() and after.follows(before, disrupts)
+
+  claim after.keeps_oldest_bin_rules()
 }
 
 proof fn only_one_missing(is_missing: [Bool], only: Int) {
