@@ -9,7 +9,7 @@ pub module
 must only panic explicitly
 
 part tuner, tuner_answers, tuner_terms, saved_tuner, save_checks
-part proofs/tuning, proofs/reloading
+part proofs/tuning, proofs/calls_on_saves, proofs/consistent_saves, proofs/twins
 
 import bytes { Anywhere, Bytes }
 import ./final_run

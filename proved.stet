@@ -32,6 +32,8 @@ fn call_reloading_proofs<Bin: Key + Copy + Owned + Bytes<Anywhere>>(bin: Bin) {
   flatwalk.twins_add_alike(edit tuner, edit twin, bin)
   _ = flatwalk.twins_drop_alike(edit tuner, edit twin, bin)
   _ = flatwalk.twins_propose_alike(edit tuner, edit twin, bin, 0.5, 0.0)
+  flatwalk.adding_stays_consistent(edit tuner, bin)
+  flatwalk.dropping_stays_consistent(edit tuner, bin)
   _ = flatwalk.proposing_stays_consistent(edit tuner, bin, 0.5, 0.0)
   _ = (reload_tuner(tuner), load_tuner<Bin>([]), load_run<Bin>([]))
   _ = reload_run(FinalRun.new(tuner.freeze(), bin))
@@ -40,7 +42,7 @@ fn call_reloading_proofs<Bin: Key + Copy + Owned + Bytes<Anywhere>>(bin: Bin) {
   proof flatwalk.twins_answer_alike(tuner, tuner, bin)
 }
 
-// A consistent save loads as the tuner's twin. proofs/reloading.stet has the rest of the argument.
+// A consistent save loads as the tuner's twin. proofs/ has the rest of the argument.
 fn reload_tuner<Bin: Key + Copy + Owned + Bytes<Anywhere>>(tuner: Tuner<Bin>) -> Tuner<Bin> {
   claim if tuner.has_consistent_save() {
     (fails TooDeep {}) or (succeeds and result.is_twin_of(tuner))

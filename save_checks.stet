@@ -1,7 +1,7 @@
 // What a tuner's save has to pass before it's loaded. Two words are used for two things:
 // - A tuner is *valid* if it keeps the rules that its calls rely on (`Tuner.is_valid`).
 // - A save is *consistent* if its numbers keep the rules here. That asks more, so whatever loads is
-//   valid. proofs/reloading.stet shows that every tuner's save is consistent.
+//   valid. proofs/consistent_saves.stet shows that every tuner's save is consistent.
 //
 // Each check `has_consistent_x` claims to enforce just the rule `keeps_x_rules`, which is below it.
 // They're written apart on purpose, so that one slip can't change both.
