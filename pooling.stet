@@ -69,43 +69,61 @@ pub fn Pool.new(runs: [FinalRun<Bin>]) -> Pool<Bin> fails CannotPool {
     }
   }
 
-  // A failure names the first run that's at fault, and its weights if it has both faults.
   claim if fails CannotPool { position, reason } and reason != :too_many_proposals {
-    position < runs.size
-      and every run in runs[..position] { can_join(run, runs[0]) }
-      and not can_join(runs[position], runs[0])
-      and (reason == :forced_move) == has_same_weights(runs[position], runs[0])
+    is_first_fault(runs, position, reason)
   }
 
   first = runs.first() else return Pool { proposals: 0, counts: Map(), by_bin: Map() }
-  for position, run in runs {
-    if fault_of(run, first) is some(reason) { fail CannotPool { position, reason } }
+  check_runs(runs)
+  (proposals, counts) = add_up(runs)
+  estimates = final_run.estimates_from(first.weights, counts)
+  by_bin = with_errors(estimates, gather_fractions(runs, counts, estimates))
+  Pool { proposals, counts, by_bin }
+}
+
+// A bin's visits in all the runs.
+pub fn Pool.visits(self, bin: Bin) -> Size { @counts.get(bin) else 0 }
+
+// What one run with all those visits would estimate, with errors. A bin with no visits is left out.
+pub fn Pool.estimates(self) -> Map<Bin, PooledEstimate> { @by_bin }
+
+fn check_runs<Bin: Key + Copy + Owned>(runs: [FinalRun<Bin>]) fails CannotPool {
+  claim succeeds == every run in runs { can_join(run, runs[0]) }
+  claim if fails CannotPool { position, reason } { is_first_fault(runs, position, reason) }
+  claim if succeeds and every run in runs { run.is_valid() } {
+    every run in runs {
+      run.weights.least_log_weight == runs[0].weights.least_log_weight
+    }
   }
 
-  prove every run in runs { can_join(run, first) }
-  prove if are_valid {
-    every run in runs {
-      run.weights.least_log_weight == first.weights.least_log_weight
-    }
+  for position, run in runs {
+    if fault_of(run, runs[0]) is some(reason) { fail CannotPool { position, reason } }
+  }
+}
+
+fn fault_of<Bin: Key + Copy + Owned>(run: FinalRun<Bin>, first: FinalRun<Bin>) -> PoolingFault? {
+  if run.weights.log_weights != first.weights.log_weights { return :different_weights }
+  if run.forced_moves > 0 { :forced_move } else { none }
+}
+
+// Returns the runs' total proposals, and each bin's total visits.
+fn add_up<Bin: Key + Copy + Owned>(runs: [FinalRun<Bin>]) -> (Size, Map<Bin, Size>)
+    fails CannotPool {
+  spec are_valid = every run in runs { run.is_valid() }
+
+  claim if are_valid { guards.unreachable never called }
+  claim succeeds == (runs.sum(run => run.proposals) <= Size.largest())
+  claim if fails CannotPool { reason, .. } { reason == :too_many_proposals }
+  claim if succeeds { are_totals_of(runs, result.0, result.1) }
+  claim if succeeds and are_valid {
+    every _, count in result.1 { count > 0 }
   }
 
   var proposals: Size = 0, counts = Map<Bin, Size>()
   for position, run in runs {
-    invariant proposals == runs[..position].sum(earlier => earlier.proposals)
-    invariant every bin: Bin {
-      (counts.get(bin) else 0) == runs[..position].sum(earlier => earlier.visits(bin))
-    }
-
+    invariant are_totals_of(runs[..position], proposals, counts)
     invariant if are_valid {
-      every bin: Bin { (counts.get(bin) else 0) <= proposals }
-    }
-
-    invariant if are_valid {
-      every _, count in counts { count > 0 }
-    }
-
-    invariant every earlier in runs[..position] {
-      every bin, _ in final_run.counts_of(earlier) { counts.has(bin) }
+      every _, count in counts { 0 < count <= proposals }
     }
 
     proposals = Size.of(proposals + run.proposals)
@@ -113,13 +131,7 @@ pub fn Pool.new(runs: [FinalRun<Bin>]) -> Pool<Bin> fails CannotPool {
     add_counts(edit counts, final_run.counts_of(run))
   }
 
-  by_bin = with_errors(final_run.estimates_from(first.weights, counts), counts, runs)
-  Pool { proposals, counts, by_bin }
-}
-
-fn fault_of<Bin: Key + Copy + Owned>(run: FinalRun<Bin>, first: FinalRun<Bin>) -> PoolingFault? {
-  if run.weights.log_weights != first.weights.log_weights { return :different_weights }
-  if run.forced_moves > 0 { :forced_move } else { none }
+  (proposals, counts)
 }
 
 fn add_counts<Bin: Key + Copy + Owned>(edit totals: Map<Bin, Size>, counts: Map<Bin, Size>) {
@@ -141,19 +153,25 @@ fn add_counts<Bin: Key + Copy + Owned>(edit totals: Map<Bin, Size>, counts: Map<
   }
 }
 
-// `estimates` and `totals` are those of all the runs together.
-fn with_errors<Bin: Key + Copy + Owned>(
-  estimates: Map<Bin, Estimate>,
-  totals: Map<Bin, Size>,
+// The p and q that rules/spread.stet works out the errors from, for the runs with proposals.
+data Fractions<Bin: Key + Copy + Owned> {
+  // For each bin, the p of each run that visited it.
+  portions: Map<Bin, List<Portion>>,
+  // Each run's q.
+  weighted_fractions: List<F64>,
+}
+
+// `totals` and `estimates` are those of all the runs together.
+fn gather_fractions<Bin: Key + Copy + Owned>(
   runs: [FinalRun<Bin>],
-) -> Map<Bin, PooledEstimate> {
-  spec lists_every_bin = estimates.keys() == totals.keys() and every run in runs {
-    every bin, _ in final_run.counts_of(run) { totals.has(bin) }
+  totals: Map<Bin, Size>,
+  estimates: Map<Bin, Estimate>,
+) -> Fractions<Bin> {
+  claim if estimates.keys() == totals.keys() and lists_visited_bins(totals, runs) {
+    guards.unreachable never called
   }
 
-  claim if lists_every_bin { guards.unreachable never called }
-  claim every bin: Bin { result.has(bin) == estimates.has(bin) }
-  claim has_shares_of(result, estimates, runs.count(run => run.proposals > 0))
+  claim result.weighted_fractions.size == runs.count(run => run.proposals > 0)
 
   var portions = Map<Bin, List<Portion>>(), weighted_fractions = List<F64>()
   for position, run in runs {
@@ -167,19 +185,29 @@ fn with_errors<Bin: Key + Copy + Owned>(
     for bin, count in final_run.counts_of(run) {
       total = totals.get(bin) else guards.unreachable()
       estimate = estimates.get(bin) else guards.unreachable()
-      fraction = F64(count) / F64(total)
-      portions.get_or_insert(bin, []).push(Portion { run: weighted_fractions.size, fraction })
-      weighted_fraction += fraction * estimate.share
+      bin_fraction = F64(count) / F64(total)
+      portions.get_or_insert(bin, []).push(Portion { run: weighted_fractions.size, bin_fraction })
+      weighted_fraction += bin_fraction * estimate.share
     }
 
     weighted_fractions.push(weighted_fraction)
   }
 
-  prove weighted_fractions.size == runs.count(run => run.proposals > 0)
+  Fractions { portions, weighted_fractions }
+}
+
+fn with_errors<Bin: Key + Copy + Owned>(
+  estimates: Map<Bin, Estimate>,
+  take fractions: Fractions<Bin>,
+) -> Map<Bin, PooledEstimate> {
+  claim every bin: Bin { result.has(bin) == estimates.has(bin) }
+  claim has_shares_of(result, estimates, fractions.weighted_fractions.size)
+
+  Fractions { portions, weighted_fractions } = take fractions
   between_runs = Spread.new(weighted_fractions)
   var pooled = Map<Bin, PooledEstimate>()
   for bin, estimate in estimates {
-    invariant has_shares_of(pooled, estimates, between_runs.fractions.size)
+    invariant has_shares_of(pooled, estimates, between_runs.weighted_fractions.size)
 
     // No claim covers this, so it isn't `guards.unreachable`.
     own = portions.get(bin) else panic("some run visited each bin that has an estimate")
@@ -193,12 +221,6 @@ fn with_errors<Bin: Key + Copy + Owned>(
   pooled
 }
 
-// A bin's visits in all the runs.
-pub fn Pool.visits(self, bin: Bin) -> Size { @counts.get(bin) else 0 }
-
-// What one run with all those visits would estimate, with errors. A bin with no visits is left out.
-pub fn Pool.estimates(self) -> Map<Bin, PooledEstimate> { @by_bin }
-
 // The claims above are written in these terms.
 
 spec fn can_join<Bin: Key + Copy + Owned>(run: FinalRun<Bin>, first: FinalRun<Bin>) -> Bool {
@@ -211,6 +233,37 @@ spec fn has_same_weights<Bin: Key + Copy + Owned>(
 ) -> Bool {
   every bin: Bin {
     run.weights.log_weights.get(bin) == first.weights.log_weights.get(bin)
+  }
+}
+
+// That run is the first that's at fault, and its weights are blamed if it has both faults.
+spec fn is_first_fault<Bin: Key + Copy + Owned>(
+  runs: [FinalRun<Bin>],
+  position: Size,
+  reason: PoolingFault,
+) -> Bool {
+  position < runs.size
+    and every run in runs[..position] { can_join(run, runs[0]) }
+    and not can_join(runs[position], runs[0])
+    and (reason == :forced_move) == has_same_weights(runs[position], runs[0])
+}
+
+spec fn are_totals_of<Bin: Key + Copy + Owned>(
+  runs: [FinalRun<Bin>],
+  proposals: Int,
+  counts: Map<Bin, Size>,
+) -> Bool {
+  proposals == runs.sum(run => run.proposals)
+    and lists_visited_bins(counts, runs)
+    and every bin: Bin { (counts.get(bin) else 0) == runs.sum(run => run.visits(bin)) }
+}
+
+spec fn lists_visited_bins<Bin: Key + Copy + Owned>(
+  counts: Map<Bin, Size>,
+  runs: [FinalRun<Bin>],
+) -> Bool {
+  every run in runs {
+    every bin, _ in final_run.counts_of(run) { counts.has(bin) }
   }
 }
 
