@@ -4,9 +4,9 @@ A random walk in a simulation or a test generator spends nearly all its time in 
 You keep the states and the random numbers, and sort the states into *bins*. A bin can be a whole number, a text, a variant or a record, and you needn't list them in advance.
 
 ## Using it
-Add this folder to your project with `stet add DIR local/flatwalk`. This program measures the chance that 30 coins all show heads, which is 0.93 in a billion:
+Add this folder to your project with `stet add DIR local/flatwalk`. This program measures the chance that 30 coins all show heads, which is 0.93 in a billion. It prints "0.95 in a billion".
 
-```stet
+```stet file=coins.stet
 import local/flatwalk { FinalRun, Tuner }
 import random
 
@@ -60,7 +60,7 @@ demo/main.stet sets a tuned walk beside a plain one and the exact answers. Build
 ## A job that stops, carries on and pools
 Each time that you run this program, it makes 500,000 more proposals, and keeps the job in a file. The first two times, it tunes. After that, it adds a final run and pools all that it has. The twelfth time, it prints "0.95 ± 0.03 in a billion".
 
-```stet
+```stet file=job.stet
 import bytes { Bytes }
 import io
 import random
@@ -218,7 +218,7 @@ You can't drop the bin that the walk is in, since a refused move has to count fo
 
 This program declares two bins that 30 coins can't reach. It prints "31 bins are left, and 30 heads is 1.03 in a billion".
 
-```stet
+```stet file=drop_stuck_bins.stet
 import local/flatwalk { Tuner }
 import random
 
@@ -283,7 +283,7 @@ A bin's `sample_weight` is e^-d, where d is how far its log weight is above the 
 
 Only the ratios of the weights matter to a mean. So take each visit's `log_weight`, and measure from the least of those that are in your mean. Both sample weights in this program are 0, and it prints "1.537883", which is (1 + 3/e) / (1 + 1/e).
 
-```stet
+```stet file=weighted_mean.stet
 import local/flatwalk { Weights }
 
 data Visit { bin: Text, measured: F64 }
@@ -369,7 +369,7 @@ The prover can't follow `exp` and `ln`. It shows that the code works out the for
 - That saves from earlier versions load.
 - Which reason a load fails with, that `save` fails only for a bin that's too deep, and that a save doesn't grow with the proposals.
 - Other types of bin.
-- The recipes above for dropping stuck bins and for a mean over very rare ones, which test/readme.sh runs as they're written here.
+- The examples above, which test/readme.sh runs as they're written here.
 - That a program which uses the package can be released, and then gives an ordinary build's answers. slow/releases.sh tries that in new projects, with each call and 26 types of bin, and with and without claims of the program's own. It takes about ten minutes, so run it by hand after a change. test/generic_guards.sh and test/reproved_claims.sh quickly find any guard or claim of the package's that could stop such a release.
 
 The tests use a plain model of the tuner, its weights, the final run, both estimates and pooling, and problems whose exact answers are known. The longest walks are in test/, which `stet test --scripts` runs. Overflow of the counters is checked at run time.

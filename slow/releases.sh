@@ -1,23 +1,9 @@
 #!/bin/bash
 # Releases programs that use this package, each in a new project, by the steps in README.md. It takes
 # several minutes. The programs in releases/ end in .txt, since they only compile in such a project.
-set -euo pipefail
+source "$(dirname "$0")/../test/helpers/projects.sh"
 
-package=$(cd "$(dirname "$0")/.." && pwd)
 given=$package/slow/releases
-work=$(mktemp -d)
-trap 'rm -rf "$work"' EXIT
-
-quietly() { "$@" > "$work/log" 2>&1 || { cat "$work/log"; exit 1; }; }
-
-# Enters a new project called $1, whose program is the standard input.
-new_project() {
-  echo "$1"
-  quietly stet new "$work/$1" tool empty
-  cd "$work/$1"
-  cat > src/main.stet
-  quietly stet add "$package" local/flatwalk
-}
 
 # Writes the release to out/main, and an ordinary build to tmp/main.
 release() {
@@ -39,18 +25,11 @@ expect_output() {
   tmp/main | diff expected -
 }
 
-readme_program() {
-  awk -v wanted="$1" '/^```/ { inside = /stet/ && ++seen == wanted; next } inside' "$package/README.md"
-}
-
-# Runs the job $1 as its runs $2 to 12, and numbers what it prints.
-run_job() { for run in $(seq "$2" 12); do "$1" | sed "s/^/$run: /"; done; }
-
-new_project coins < <(readme_program 1)
+new_project coins < <(example coins)
 release
 expect_output <<< "0.95 in a billion"
 
-new_project job < <(readme_program 2)
+new_project job < <(example job)
 quietly stet needs src/main.stet --fix
 quietly stet accept
 release

@@ -1,28 +1,52 @@
 #!/bin/bash
-# Runs README.md's recipes as they're written, and then tests them with the cases in readme/. Those
-# end in .txt, since they only compile below the recipe.
-set -euo pipefail
+# Runs every example in README.md as it's written, each in a new project. The one that's marked
+# file=NAME.stet is checked by check_NAME below, and an example with no check fails.
+source "$(dirname "$0")/helpers/projects.sh"
 
-mkdir -p tmp
-work=$(mktemp -d tmp/readme_XXXXXX)
-trap 'rm -rf "$work"' EXIT
-
-quietly() { "$@" > "$work/log" 2>&1 || { cat "$work/log"; exit 1; }; }
-
-# The program in README.md that has the function $1 has to print $2, and pass that function's tests.
-check_recipe() {
-  awk -v wanted="fn $1(" '
-    /^```/ { if (index(program, wanted)) printf "%s", program; program = ""; next }
-    { sub("local/flatwalk", "flatwalk"); program = program $0 "\n" }
-  ' README.md > "$work/$1.stet"
-  [ -s "$work/$1.stet" ] || { echo "README.md doesn't show $1."; exit 1; }
-  grep -qF "prints \"$2\"" README.md || { echo "README.md doesn't say that $1 prints $2."; exit 1; }
-
-  quietly stet build "$work/$1.stet" --dev -o "$work/program"
-  "$work/program" | diff <(echo "$2") -
-  cp "test/readme/$1.txt" "$work/$1.tests"
-  quietly stet test "$work/$1.stet"
+# The standard input has to be $1, and a page has to say that it is.
+expect_printed() {
+  diff <(echo "$1") -
+  grep -qF "prints \"$1\"" "${pages[@]}" || { echo "No page says that it prints \"$1\"."; exit 1; }
 }
 
-check_recipe drop_stuck_bins "31 bins are left, and 30 heads is 1.03 in a billion"
-check_recipe weighted_mean "1.537883"
+# Tests the example with the cases in readme/. They end in .txt, since they only compile beside it.
+test_example() {
+  cp "$package/test/readme/$1.txt" src/main.tests
+  sed 's|^import flatwalk|import local/flatwalk|' "$package/test/helpers/coins.stet" > src/coins.stet
+  quietly stet test
+}
+
+check_coins() {
+  quietly stet build
+  tmp/main | expect_printed "0.95 in a billion"
+}
+
+check_job() {
+  quietly stet needs src/main.stet --fix
+  quietly stet build
+  run_job tmp/main 1 > printed
+  head -n 1 printed | diff <(echo "4: 1.01 ± 0.04 in a billion") -
+  sed -n 's/^12: //p' printed | expect_printed "0.95 ± 0.03 in a billion"
+}
+
+check_drop_stuck_bins() {
+  quietly stet build
+  tmp/main | expect_printed "31 bins are left, and 30 heads is 1.03 in a billion"
+  test_example drop_stuck_bins
+}
+
+check_weighted_mean() {
+  quietly stet build
+  tmp/main | expect_printed "1.537883"
+  test_example weighted_mean
+}
+
+# Each example has one check, and each check has one example.
+examples=$(sed -nE '/^```stet/ { s/^```stet file=(\w+)\.stet$/\1/; p }' "${pages[@]}" | sort)
+checks=$(compgen -A function check_ | sed 's/^check_//' | sort)
+diff <(echo "$examples") <(echo "$checks") || { echo "The examples and checks don't match."; exit 1; }
+
+for name in $examples; do
+  new_project "$name" < <(example "$name")
+  "check_$name"
+done

@@ -1,4 +1,4 @@
-import /test/helpers/coins { Walk }
+import ./coins { Walk }
 
 test "just the impossible bins are dropped, and then tuning settles" {
   set_time_limit(120s)
