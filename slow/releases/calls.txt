@@ -1,18 +1,33 @@
-show(Tuner.new(bin).proposals)
-var tuner = Tuner.new(bin); show(tuner.propose(bin, 0.5))
-var told = Tuner.new(bin); told.add_bin(bin); show(told.bins().size)
-show((Tuner.new(bin).is_settled(), Tuner.new(bin).step(), Tuner.new(bin).longest_tour()))
-show((Tuner.new(bin).current() == bin, Tuner.new(bin).visits(bin), Tuner.new(bin).test_visits(bin)))
-show(Tuner.new(bin).penalty(bin) else -1.0)
-show(Tuner.new(bin).estimates().size)
-show(Tuner.new(bin).freeze().log_weights.size)
-show(Tuner.new(bin).save().percent_encode())
-show(Tuner<Bin>.load([]).visits(bin) catch _ { -1 })
-show((level(bin).log_weight(bin), level(bin).sample_weight(bin), level(bin).accepts(bin, bin, 0.5)))
-var run = FinalRun.new(level(bin), bin); show((run.propose(bin, 0.5), run.current() == bin))
-show(FinalRun.new(level(bin), bin).estimates().size)
-show(FinalRun.new(level(bin), bin).save().percent_encode())
-show(FinalRun<Bin>.load([]).visits(bin) catch _ { -1 })
-show(Pool<Bin>.new([]).visits(bin))
-show(Pool.new([FinalRun.new(level(bin), bin)]).estimates().size)
-var thinned = Tuner.new(bin); show(thinned.drop_bin(bin))
+// Makes some lines of calls.list with some lines of bins.list.
+import bytes { Anywhere, Bytes }
+import local/flatwalk { FinalRun, Pool, Tuner, Weights }
+
+type Shape = leaf | tree(Int)
+type Nest = core | around(Nest)
+Shape is Bytes
+Nest is Bytes
+data Case is Bytes { name: Text, shape: Shape }
+
+type Heads = Int where 0 <= it <= 30
+type Even = Int where it % 2 == 0
+type Name = Text where it.size > 0
+type Usd = Decimal(2)
+type Only = only
+Only is Bytes
+data Empty is Bytes {}
+data Board is Bytes { rows: [[Heads; 8]; 8] }
+data Span is Bytes { from: Int, to: Int } where from < to
+data Tree is Bytes { label: Char, children: List<Tree> }
+
+%more_types%
+
+fn show<T: Shown>(answer: T) { Console.print("{answer}") }
+fn level<Bin: Key + Copy + Owned>(bin: Bin) -> Weights<Bin> { Weights.new(Map.of_pairs([(bin, 0.0)])) }
+
+fn call<Bin: Key + Copy + Owned + Bytes<Anywhere>>(bin: Bin) {
+  %calls%
+}
+
+fn main() {
+  %bins%
+}

@@ -1,5 +1,7 @@
-// Pools one final run. slow/releases.sh adds the type `Bin`, and the bin `a`.
+// Pools one final run. A file in bins/ declares the type `Bin`, and the bin `a`.
 import local/flatwalk { FinalRun, Pool, Weights }
+
+%bin%
 
 fn main() {
   var run = FinalRun<Bin>.new(Weights.new(Map()), a)

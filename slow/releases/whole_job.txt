@@ -1,7 +1,10 @@
-// Tunes, drops, saves, loads and pools. slow/releases.sh adds the type `Bin`, and the bins `a`, `b`
-// and `x`.
+// Tunes, drops, saves, loads and pools. A file in bins/ declares the type `Bin`, and the bins `a`,
+// `b` and `x`.
 import bytes { Bytes }
 import local/flatwalk { FinalRun, Options, Pool, Tuner, Weights }
+
+%bin%
+%saving%
 
 fn run_along(weights: Weights<Bin>, path: [Bin]) -> FinalRun<Bin> {
   var run = FinalRun<Bin>.new(weights, a)

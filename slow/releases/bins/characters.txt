@@ -1,0 +1,5 @@
+type Bin = Char
+
+const a: Bin = 'a'
+const b: Bin = 'b'
+const x: Bin = 'x'

@@ -1,0 +1,2 @@
+type Sorted is Bytes { low: Int, high: Int }
+  claim @low <= @high
