@@ -2,9 +2,20 @@
 # Releases programs that use this package, each in a new project, by the steps in README.md. It takes
 # several minutes. Apart from the examples, each program is a file NAME.txt in releases/, since it
 # only compiles in such a project. NAME.out is what it has to print.
-source "$(dirname "$0")/../test/helpers/projects.sh"
+source "$(dirname "$0")/../test/helpers/examples.sh"
 
 given=$package/slow/releases
+work=$(mktemp -d)
+trap 'rm -rf "$work"' EXIT
+
+# Enters a new project called $1, whose program is the standard input.
+new_project() {
+  echo "$1"
+  quietly stet new "$work/$1" tool empty
+  cd "$work/$1"
+  cat > src/main.stet
+  quietly stet add "$package" local/flatwalk
+}
 
 # Prints the program $1. Each later argument HOLE=TEXT fills its %HOLE%, and other holes stay empty.
 program() {

@@ -1,4 +1,4 @@
-import ./coins { Walk }
+import /test/helpers/coins { Walk }
 
 test "just the impossible bins are dropped, and then tuning settles" {
   set_time_limit(120s)

@@ -1,22 +1,11 @@
-# For the scripts that try this package as a user would, in new projects. Source it.
+# For the scripts that run the examples. Source it, and set `work` to a folder of your own.
 set -euo pipefail
 
 package=$(cd "$(dirname "${BASH_SOURCE[0]}")/../.." && pwd)
 pages=("$package/README.md")
-work=$(mktemp -d)
-trap 'rm -rf "$work"' EXIT
 
 # Runs a command, and only shows what it printed if it fails.
 quietly() { "$@" > "$work/log" 2>&1 || { cat "$work/log"; exit 1; }; }
-
-# Enters a new project called $1, whose program is the standard input.
-new_project() {
-  echo "$1"
-  quietly stet new "$work/$1" tool empty
-  cd "$work/$1"
-  cat > src/main.stet
-  quietly stet add "$package" local/flatwalk
-}
 
 # Prints the example that one of the pages opens with ```stet file=$1.stet.
 example() {
