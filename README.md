@@ -1,7 +1,14 @@
 # flatwalk
 A random walk in a simulation or a test generator spends nearly all its time in ordinary cases. This Stet package tunes it by the Wang-Landau method, so that it visits common and rare kinds of state evenly, and tells you how common each kind naturally is.
 
-You keep the states and the random numbers, and sort the states into *bins*. A bin can be a whole number, a text, a variant or a record, and you needn't list them in advance.
+## How it works
+You keep the states and the random numbers, and sort the states into *bins*. A bin can be a whole number, a text, a variant or a record. You needn't list them in advance, since a bin is *discovered* when you first propose a move to it.
+
+The job has two stages:
+1. **Tuning.** You propose each move to a `Tuner`, which accepts or refuses it. Either way, the bin that the walk ends up in gets one *visit*, and its *penalty* rises by an amount called the *step*. Moves to more penalized bins are refused more often, which pushes the walk toward rare ones. The *evenness test* passes once every known bin has had enough visits, and not too few compared with the mean. The step then halves, so that the penalties become more exact, and the test restarts.
+2. **A final run.** You freeze the penalties into *weights*, which never change, and walk again in a `FinalRun`. The run divides its visits by the weights, which removes their bias, and so estimates each bin's *share* of the time in a walk with no weights.
+
+You can stop tuning once it's *settled*. That takes a finer step if the walk seldom gets to some bin, which the tuner measures in *tours*. A tour lasts until every known bin has had a visit, and then the next one begins.
 
 ## Using it
 Add this folder to your project with `stet add DIR local/flatwalk`. This program measures the chance that 30 coins all show heads, which is 0.93 in a billion. It prints "0.95 in a billion".
@@ -37,276 +44,23 @@ fn main() {
 
 demo/main.stet sets a tuned walk beside a plain one and the exact answers. Build and run it with `stet build demo/main.stet -o tmp/demo && tmp/demo`.
 
-| Call | What it does |
-|-|-|
-| `Tuner.new(start, options)` | Starts tuning a walk that's in the bin `start`. You can leave out `options`. |
-| `tuner.propose(to, random, log_ratio)` | Returns whether to make a move, and penalizes the bin that the walk ends up in. It fails with `InvalidProposal` if `random` isn't from 0 to 1, or `log_ratio` is NaN. |
-| `tuner.add_bin(bin)` | Makes a bin known in advance, so that tuning waits for it. |
-| `tuner.drop_bin(bin)` | [Forgets a bin](#dropping-a-bin), so that tuning no longer waits for it. It returns false and changes nothing if the bin isn't known, or the walk is in it. |
-| `tuner.is_settled()` | Says whether you can stop tuning, by [the rule below](#when-tuning-is-settled). |
-| `tuner.estimates()` | Maps each known bin that has had a visit to its natural `share`, and its `log_share` for when that's too small for a float. |
-| `tuner.freeze()` | Returns `Weights` for a final run. |
-| `tuner.step()`, `longest_tour()`, `proposals`, `forced_moves`, `current()`, `bins()`, `visits(bin)`, `test_visits(bin)`, `penalty(bin)` | Show how tuning is going. |
-| `FinalRun.new(weights, start)` | Starts a run under frozen weights. It has `propose`, `estimates`, `proposals`, `forced_moves`, `current` and `visits` too. |
-| `weights.sample_weight(bin)` | Gives each visit's weight in an unbiased mean of anything else that you measure. It's [0 for a very rare bin](#a-mean-over-very-rare-bins). |
-| `weights.log_weight(bin)` | Gives the log of how much a bin is favored, which is always finite. A bin that isn't listed has the commonest one's. |
-| `weights.accepts(from, to, random, log_ratio)` | Decides a move, and records nothing. |
-| `weights.log_weights`, `Weights.new(log_weights)` | Give the weights as a Map that you can save, and rebuild them. You can give it any finite numbers of your own, and only their differences matter. |
-| `tuner.save()`, `run.save()` | Return bytes for you to store, and change nothing. |
-| `Tuner<Bin>.load(save)`, `FinalRun<Bin>.load(save)` | Return one that [goes on as the original would](#saving-and-loading), or fail with `InvalidSave`. |
-| `Pool.new(runs)` | [Pools a list of final runs](#pooling-final-runs), or fails with `CannotPool`. |
-| `pool.proposals`, `visits(bin)`, `estimates()` | Give the runs' totals, and each visited bin's `share`, `log_share` and `relative_error`. |
-
-## A job that stops, carries on and pools
-Each time that you run this program, it makes 500,000 more proposals, and keeps the job in a file. The first two times, it tunes. After that, it adds a final run and pools all that it has. The twelfth time, it prints "0.95 ± 0.03 in a billion".
-
-```stet file=job.stet
-import bytes { Bytes }
-import io
-import random
-import local/flatwalk { FinalRun, Pool, Tuner }
-
-data Job is Bytes { rng: random.Rng, coins: u32, tuner: List<u8>, runs: List<List<u8>> }
-
-fn main() {
-  var job = read_job()
-  var tuner = Tuner<Int>.load(job.tuner)
-  if tuner.is_settled() {
-    // Each run starts where tuning ended, and takes new random numbers.
-    var run = FinalRun.new(tuner.freeze(), tuner.current()), coins = job.coins
-    for _ in 0..500_000 {
-      next = coins ^ (1 << job.rng.below(30))
-      if run.propose(next.count_ones(), job.rng.float()) { coins = next }
-    }
-
-    job.runs.push(run.save())
-  } else {
-    for _ in 0..500_000 {
-      next = job.coins ^ (1 << job.rng.below(30))
-      if tuner.propose(next.count_ones(), job.rng.float()) { job.coins = next }
-    }
-
-    job.tuner = tuner.save()
-  }
-
-  io.save("job.bin", bytes.encode(job))
-
-  pool = Pool.new(job.runs.map(save => FinalRun<Int>.load(save)))
-  if pool.estimates().get(30) is some(all_heads) and all_heads.relative_error is some(error) {
-    billionths = all_heads.share * 1e9
-    Console.print("{billionths.to_fixed(2)} ± {(billionths * error).to_fixed(2)} in a billion")
-  }
-}
-
-fn read_job() -> Job {
-  saved = io.read("job.bin") catch e {
-    if e.reason is not :missing { fail e }
-    return Job { rng: random.new(1), coins: 0, tuner: Tuner.new(0).save(), runs: [] }
-  }
-
-  bytes.try_decode<Job>(saved) else panic("job.bin is damaged")
-}
-```
-
-To use several machines, give each the same settled tuner and state, and its own random numbers, such as `random.stream(seed, machine)` with machines numbered from 1. Then pool the runs that they send back.
-
-### Saving and loading
-A loaded tuner or final run gives exactly the answers that the original would have, now and after any further calls. Loading is no visit, discovery or forced move. A save doesn't hold your walk's state or its random numbers, so store those with it.
-
-Saves from before the package had `drop_bin` still load. But that older package can't read a tuner that this one saved, so update all of a job's machines together.
-
-Whole numbers and texts can be saved as they are. If your bin is a variant or a record, add `import bytes { Bytes }` and a line such as `Shape is Bytes`. A program that never saves needs neither. If a bin's type contains itself, `save` fails with `TooDeep` past the 256 levels that Stet's format can read.
-
-| `InvalidSave` | Meaning |
-|-|-|
-| `:too_short`, `:too_long` | It isn't the size that it says it is, as when it's cut short or has bytes added. |
-| `:not_a_save` | It doesn't begin as a save does. |
-| `:damaged` | It doesn't match its checksum. |
-| `:wrong_kind` | It's a tuner's save and you loaded it as a final run, or the reverse. |
-| `:unreadable` | Its contents can't be read, probably since they're for another type of bin. |
-| `:inconsistent` | Its numbers contradict each other, as when the visits, with any that were dropped, don't add up to the proposals. |
-
-The checksum catches accidents, and isn't a signature. Someone who edits a save, and keeps its checksum right and its numbers consistent, can load a state that no walk reached. Nor does a save name its type of bin, so it loads as any other type that can read those bins.
-
-A save's size and time grow with the bins, and not with the proposals. For a million whole-number bins, we measured about 20 MB, 50 ms to save and 100 ms to load.
-
-### Pooling final runs
-A pool's shares are those of one run with all the visits. It lists exactly the visited bins, including any that tuning never saw. The runs aren't changed, and their order affects no number, but for rounding. A run with no proposals is checked and then ignored, and an empty list gives no proposals and no estimates.
-
-`CannotPool` has the `position` of the first run that's at fault, from 0, and a `reason`:
-
-| `reason` | Meaning |
-|-|-|
-| `:different_weights` | It doesn't list the first run's bins with equal log weights, in any order. Even adding the same to each makes them different. |
-| `:forced_move` | Its weights are right, but it has had a forced move, and an error bar would hide that bias. |
-| `:too_many_proposals` | No run has either fault, but this one takes the total past 2^56, which is the most that a run can count. |
-
-`relative_error` is the share's standard error as a fraction of the share, which is also about the error of `log_share`. For each of the k runs with proposals, let p be its fraction of the bin's visits, and q its fraction of all visits when each counts for its sample weight:
-
-    relative_error = sqrt(k / (k - 1) * sum of (p - q)^2)
-
-It's none if k is 1. Otherwise it's finite, even if the share is too small for a float. It only measures how much the runs disagree, so it has limits that pooling can't check for you:
-- **Each run needs its own random numbers.** Runs that load the same saved generator repeat each other.
-- **Listing a run twice makes the error too small.** So does listing both an earlier and a later save of one run.
-- **Few or short runs make it unreliable.** From two or three runs, it can be several times too small by luck, so use ten or more. Each should be many times as long as tuning's `longest_tour()`, since short runs from one state share a bias that the error doesn't show.
-
-Pooling's time grows with the total of the runs' bins. Ten runs of a million bins each took about 2 s.
-
-## Releasing your program
-Run `stet release` in your project, and ship out/main, with licenses.txt if it writes one. The package needs no grants or options. A program that saves has up to two steps before that, and the job above needs both:
-1. If it uses files, run `stet needs src/main.stet --fix`, which allows them in your package.stet.
-2. If a type of yours `is Bytes`, such as a bin or `Job`, run `stet accept`, and commit saved/. Do that again whenever you change the type.
-
-A release gives the same answers as an ordinary build, and each loads the other's saves. It takes any type of bin that an ordinary build does, since it needs none of the package's claims to be proved for that type.
-
-That changes only if a proof of your own relies on one of those claims. Your release then proves it again for your type of bin, which can be slow or fail. Some of them are only about a tuner, a final run or weights for which `is_valid()` holds. That's true of every one, but your proof has to carry the fact from where it was made.
-
-`must only panic explicitly` works in your program. `must not panic` asks more than the package promises, since its counters are checked at run time.
-
 ## Getting right answers
 - **Report every proposal,** even one that stays in its bin, each with a fresh random number.
-- **Pass a `log_ratio` unless states are equally likely and each move is proposed as often as its reverse.** It's ln(p(new) q(new → old) / (p(old) q(old → new))), where p is a state's natural probability and q is the chance of proposing a move. If you draw each state afresh from your generator, that's 0, so leave it out. Minus infinity refuses a move, and doesn't discover its bin. Plus infinity forces one, as for a restart, which [holds up tuning and biases a final run](#forced-moves).
-- **Give tuning a budget.** It never settles if the walk can't get back to a known bin. Once the evenness test has gone on for long enough, `test_visits` shows which bins those are, and you can [drop them](#dropping-just-the-stuck-bins). Nor does it settle if the walk restarts too often, which `forced_moves` shows.
+- **Pass a `log_ratio` unless states are equally likely and each move is proposed as often as its reverse.** It's ln(p(new) q(new → old) / (p(old) q(old → new))), where p is a state's natural probability and q is the chance of proposing a move. If you draw each state afresh from your generator, that's 0, so leave it out. Minus infinity refuses a move, and doesn't discover its bin. Plus infinity makes a *forced move*, as for a restart, which [holds up tuning and biases a final run](GUIDE.md#forced-moves).
+- **Give tuning a budget.** It never settles if the walk can't get back to a known bin. Once the evenness test has gone on for long enough, `test_visits` shows which bins those are, and you can [drop them](GUIDE.md#dropping-just-the-stuck-bins). Nor does it settle if the walk restarts too often, which `forced_moves` shows.
 - **Check `is_settled()` before you use the estimates or the weights.** Earlier ones can be wrong by any factor, and a final run can't make up for that, since such weights trap it in one bin.
 - **Settled doesn't mean complete.** The shares add up to 1 over the known bins that were visited. Use `add_bin` for those that you know of.
-- **Declare rare bins at the start,** before the first proposal. One that comes late can [cost thousands of times more](#a-rare-bin-that-comes-late).
+- **Declare rare bins at the start,** before the first proposal. One that comes late can [cost thousands of times more](GUIDE.md#a-rare-bin-that-comes-late).
+- **Settled estimates are still random.** The worst of them is typically off by about 15%, and some walks [can mislead the tuner](GUIDE.md#where-it-can-still-mislead).
 
-## The step and the evenness test
-The step starts at 1, and halves whenever every known bin has had enough visits since the test last restarted. Passing restarts the test, and so does discovering a bin, forcing a move or dropping a bin. A bin is discovered when it's first proposed, and starts with the penalty of the bin that the walk is in.
+## Doing more
+[GUIDE.md](GUIDE.md) has the details, with more examples:
+- It lists [all the calls](GUIDE.md#the-calls) and [the options](GUIDE.md#the-step-and-the-evenness-test).
+- It shows how to [drop bins](GUIDE.md#dropping-a-bin) that the walk can't reach, and how to take [a mean over very rare ones](GUIDE.md#a-mean-over-very-rare-bins).
+- It shows how to [save a job, carry on and pool several final runs](GUIDE.md#a-job-that-stops-carries-on-and-pools), which also gives error bars.
+- It says [what tuning and each call cost](GUIDE.md#what-it-costs), and how to [release your program](GUIDE.md#releasing-your-program).
 
-| In `Options` | Default | Meaning |
-|-|-|-|
-| `evenness_percent` | 80 | Each bin needs this percentage of the mean visits. 100 needs an exact tie, which a walk may never reach. |
-| `min_visits` | 100 | Each bin also needs this many visits, or 1 / step if that's more. |
-| `final_step` | 1e-4 | Tuning is never settled above this step. |
-
-A proposal takes constant time, amortized. We measured about 40 ns with a thousand bins, and 250 ns with a million.
-
-## When tuning is settled
-A *tour* lasts until every known bin has had a visit, and then the next one begins. `longest_tour()` is the most proposals that any tour since the last drop has taken, including the one that's under way.
-
-**Tuning is settled when the evenness test has passed since the last discovery, forced move or drop, and**
-
-    step <= min(final_step, known bins / (25 * longest tour))
-
-While a bin waits for a visit, the others' penalties grow and its estimate falls. The second limit means that even the longest tour would add only 0.04 to the mean penalty. If you go on tuning, a discovery, a forced move, a drop or a longer tour can unsettle it again.
-
-### Forced moves
-A *forced move* is a valid proposal whose `log_ratio` is plus infinity, even if it stays in its bin or would have been accepted anyway. A tuner and a final run each count theirs in `forced_moves`, starting from 0.
-
-In tuning, a forced move restarts the evenness test, and its own visit is the first of the new test. Like any other proposal, it adds one visit and one step of penalty, and counts in tours. Nothing that was learned is lost.
-
-That rule doesn't get right estimates from a walk that keeps restarting:
-- **A walk that restarts more often than the test can pass never settles.** With default options, the last pass needs a gap between restarts of at least 8,192 proposals for each bin. For the 30 coins above, that's about 254,000.
-- **Early restarts can make settling much slower, even once they stop.** The 30 coins settle in about 0.8 million proposals. With a restart at every 100th of the first million, they took about 1.8 million, and at every 10th, 36 to 75 million.
-- **Forced moves bias a final run, so check that its `forced_moves` is 0.** With good weights and a restart at every 100th proposal, the share of 30 heads was about 40 times too small. `weights.accepts` keeps no count.
-- **No finite `log_ratio` makes a forced move,** however large it is. If you report restarts with 1e308, tuning can settle with wrong estimates, and the count stays at 0.
-
-### Dropping a bin
-If you declared a bin that the walk can't reach, or it can't get back to one, `tuner.drop_bin(bin)` lets tuning go on with what it has learned:
-- The bin is no longer known. Its visits and its penalty are gone, and it isn't in `bins()`, the estimates or any weights that you freeze afterwards.
-- The other bins keep their order, their visits and their penalties. The step, `proposals` and `forced_moves` stay as they are, so `proposals` still counts any visits that the dropped bin had.
-- The evenness test restarts, and tuning isn't settled until it has passed again. A new tour begins, and `longest_tour()` starts again from 0.
-- The bin isn't banned. If you add it or propose it, even in a move that's refused, it's discovered like any new bin, and comes last. To refuse a move without that, give it a `log_ratio` of minus infinity.
-
-**Drop only bins that the walk can't reach.** It will find any other again, which makes that [a late bin](#a-rare-bin-that-comes-late). And **if you freeze just after dropping a reachable bin, a final run can be cut off there.** The weights give that bin the commonest one's weight, so the run may never get through it to the bins beyond. With 27 heads dropped from the 30 coins, five of eight runs of 5 million proposals never got past 27. `is_settled()` is false after a drop, so check it before you freeze.
-
-You can't drop the bin that the walk is in, since a refused move has to count for it. A drop takes time in proportion to the known bins, and we measured about 60 ms for a million.
-
-### Dropping just the stuck bins
-**A drop sets every bin's test visits to 0, and so does a pass, a discovery or a forced move.** Just after any of those, every bin looks stuck. So if you go through the bins and drop each that has no test visits, you'll lose nearly all of them, with what they had learned. Wait until the test has had many visits, list the stuck bins, and only then drop them.
-
-This program declares two bins that 30 coins can't reach. It prints "31 bins are left, and 30 heads is 1.03 in a billion".
-
-```stet file=drop_stuck_bins.stet
-import local/flatwalk { Tuner }
-import random
-
-fn drop_stuck_bins(edit tuner: Tuner<Int>) {
-  // Allow many times as long as your walk needs to get to its rarest bin.
-  test_length = tuner.bins().sum(bin => tuner.test_visits(bin))
-  if test_length < 100_000 { return }
-
-  // List them all first, since the first drop sets every bin's test visits to 0.
-  stuck = tuner.bins().filter(bin => tuner.test_visits(bin) == 0)
-  for bin in stuck { _ = tuner.drop_bin(bin) }
-}
-
-fn main() {
-  var rng = random.new(1), coins: u32 = 0, tuner = Tuner.new(0)
-  for bin in [31, 32] { tuner.add_bin(bin) }
-  while not tuner.is_settled() and tuner.proposals < 10_000_000 {
-    next = coins ^ (1 << rng.below(30))
-    if tuner.propose(next.count_ones(), rng.float()) { coins = next }
-    if tuner.proposals % 500_000 == 0 { drop_stuck_bins(edit tuner) }
-  }
-
-  if tuner.is_settled() and tuner.estimates().get(30) is some(all_heads) {
-    billionths = (all_heads.share * 1e9).to_fixed(2)
-    Console.print("{tuner.bins().size} bins are left, and 30 heads is {billionths} in a billion")
-  }
-}
-```
-
-A bin with no test visits may only be rare, so make sure that the walk can't reach it before you drop it.
-
-### What it costs
-Settling takes at least about 1 / `final_step` proposals for each bin, so the textbook's 1e-8 is seldom worth it. It takes about 25 to 100 times the longest tour, if that's more. For a bin that comes up once in N fresh draws, that's about 100 N to 1,000 N.
-
-| Walk, with default options | Proposals that we measured |
-|-|-|
-| The demo's 60 coins | about 3 million |
-| Two bins, one of them 1 in 10,000 | 6 to 11 million |
-| Two bins, one of them 1 in 100,000 | 47 to 105 million |
-| Four bins, one of them 1 in 100,000 | 13 to 44 million |
-
-### A rare bin that comes late
-A new bin starts with the penalty of the bin that the walk is in, and the step never grows again. If that's already fine, a rare bin waits a long time for its first visit, and the long tour then calls for a much finer step. That goes for a bin that you add late, one that the walk finds late, and one that comes back after a drop.
-
-| Two bins, with default options | Proposals with both from the start | If the rare one comes late |
-|-|-|-|
-| One is e^100 times rarer, by its `log_ratio` | 34,000 | 75 million, if it's added after 20,000 |
-| One is e^1000 times rarer | 39,000 | Not settled after 400 million, if it's added after 20,000 |
-| One is 1 in 100,000 | 47 million | 976 million more, if it's then dropped and added back. Another seed took over 1.9 billion more. |
-
-So declare rare bins at the start, and drop only bins that the walk can't reach. If a rare bin does come late, **a new tuner can be much quicker** than going on. Start one in `tuner.current()`, and add each of `tuner.bins()` to it before its first proposal.
-
-### Where it can still mislead
-- **It can't wait for a bin that was never proposed or declared.** A walk that knows only one bin settles after about 17,000 proposals, probably before it has met a 1 in 100,000 case.
-- **It sees only bins.** If a bin has a part that the walk hasn't got to yet, or seldom leaves, the tours can be short while the estimates are wrong.
-- **It judges by the walk so far.** If you change your generator, start a new tuner. And one long stall is only forgotten at a drop, so it makes settling slower than the rest of the walk needs.
-- **A late bin's estimate can lag.** If a very common bin becomes known when the step is already fine, the others can be about 1.6 times too large when tuning first settles again.
-- **The estimates are still random.** The worst of them is typically off by about 15%, and an unlucky run can be off by a factor of 2. For more accuracy, use a longer final run or a smaller `final_step`. At 1e-6, the estimate of 60 heads is typically off by 2%.
-
-## A mean over very rare bins
-A bin's `sample_weight` is e^-d, where d is how far its log weight is above the commonest bin's. **That's too small for a float to keep all its digits once d is over about 708, and it's 0 once d is over about 745.** So a weighted mean over just such bins is inexact, or 0 / 0, which is NaN.
-
-Only the ratios of the weights matter to a mean. So take each visit's `log_weight`, and measure from the least of those that are in your mean. Both sample weights in this program are 0, and it prints "1.537883", which is (1 + 3/e) / (1 + 1/e).
-
-```stet file=weighted_mean.stet
-import local/flatwalk { Weights }
-
-data Visit { bin: Text, measured: F64 }
-
-// Returns none if there are no visits.
-fn weighted_mean(weights: Weights<Text>, visits: [Visit]) -> F64? {
-  least = try visits.map(visit => weights.log_weight(visit.bin)).min()
-  var total = 0.0, total_weight = 0.0
-  for visit in visits {
-    weight = (least - weights.log_weight(visit.bin)).exp()
-    total += weight * visit.measured
-    total_weight += weight
-  }
-
-  total / total_weight
-}
-
-fn main() {
-  weights = Weights<Text>.new(Map.of_pairs([("a", 0.0), ("b", 800.0), ("c", 801.0)]))
-  visits = [Visit { bin: "b", measured: 1.0 }, Visit { bin: "c", measured: 3.0 }]
-  if weighted_mean(weights, visits) is some(mean) { Console.print("{mean.to_fixed(6)}") }
-}
-```
+To work on the package itself, start with [AGENTS.md](AGENTS.md).
 
 ## What's proved
 These are proved for two types of bin: Int, and a record that holds a text and a variant. They don't rule out a panic, except where they say so.
@@ -325,8 +79,8 @@ These are proved for two types of bin: Int, and a record that holds a text and a
 - Discovering a bin restarts the test, and keeps the step, the penalties and the total visits.
 - A forced move restarts the test too, and its own visit is the first of the new test. The other rules for a proposal still hold.
 - A tour ends exactly when every known bin has had a visit in it, and `longest_tour()` is the length of the longest since the last drop. It only grows to n after some known bin has gone n - 1 proposals without a visit.
-- Tuning is settled exactly when [the rule for settling](#when-tuning-is-settled) holds, with the options that you gave. So it's never settled above `final_step`, or before the evenness test has passed since the last discovery, forced move or drop.
-- No visit from before the last discovery, forced move or drop counts toward passing the test. Once tuning is settled, every known bin has had at least `min_visits` visits since then, and at least 1 / (2 × step). The visit of the proposal that restarted the test counts as one.
+- Tuning is settled exactly when the evenness test has passed since the last discovery, forced move or drop, and the step is at most both the `final_step` that you gave and known bins / (25 × the longest tour).
+- No visit from before the last discovery, forced move or drop counts toward passing the test. Once tuning is settled, every known bin has had at least `min_visits` visits since then, and at least 1 / (2 × step). If that restart came from a proposal, its own visit counts as one.
 - It's never settled while a known bin has been waiting for a visit for more than 0.08 × known bins / step proposals.
 
 **Dropping a bin:**
@@ -337,7 +91,7 @@ These are proved for two types of bin: Int, and a record that holds a text and a
 
 **Weights:**
 - `freeze` never panics, and lists exactly the known bins. Each log weight is the largest penalty minus the bin's own. So the most penalized bin has 0, and no bin is favored over a less penalized one.
-- A bin that isn't listed has the least of the listed log weights, which is the commonest bin's, or 0 if there are none. Every log weight is finite, and `sample_weight` is exp of the least one minus the bin's own.
+- A bin that isn't listed, such as one that tuning never saw or that you dropped, has the least of the listed log weights, which is the commonest bin's, or 0 if there are none. Every log weight is finite, and `sample_weight` is exp of the least one minus the bin's own.
 - A final run never changes its weights. The compiler also stops callers from editing a `Weights`, which shares nothing with its tuner.
 
 **Estimates,** from a tuner or a final run:
@@ -358,7 +112,7 @@ These are proved for two types of bin: Int, and a record that holds a text and a
 - Its estimates list exactly the visited bins. Their shares and logs come from the final run's formula above, on the total visits.
 - The error is none exactly when just one run has proposals.
 
-### Where the proofs stop
+## What's only tested
 The prover can't follow `exp` and `ln`. It shows that the code works out the formulas above in floats, but not what their values are. Nor does it say anything about chance. These are only tested:
 - The chance of accepting a move, and that the shares are from 0 to 1, add up to 1 and are in their logs' order.
 - That tuning does settle, and the accuracy of the estimates and weights when it has.
@@ -369,7 +123,7 @@ The prover can't follow `exp` and `ln`. It shows that the code works out the for
 - That saves from earlier versions load.
 - Which reason a load fails with, that `save` fails only for a bin that's too deep, and that a save doesn't grow with the proposals.
 - Other types of bin.
-- The examples above, which test/readme.sh runs as they're written here.
-- That a program which uses the package can be released, and then gives an ordinary build's answers. slow/releases.sh tries that in new projects, with each call and 26 types of bin, and with and without claims of the program's own. It takes about ten minutes, so run it by hand after a change. test/generic_guards.sh and test/reproved_claims.sh quickly find any guard or claim of the package's that could stop such a release.
+- The examples here and in GUIDE.md, all of which test/readme.sh runs.
+- That a program which uses the package can be released, and then gives an ordinary build's answers. slow/releases.sh tries that in new projects, with each call and 26 types of bin, and with and without claims of the program's own. It takes up to a quarter of an hour, so run it by hand after a change. test/generic_guards.sh and test/reproved_claims.sh quickly find any guard or claim of the package's that could stop such a release.
 
-The tests use a plain model of the tuner, its weights, the final run, both estimates and pooling, and problems whose exact answers are known. The longest walks are in test/, which `stet test --scripts` runs. Overflow of the counters is checked at run time.
+The tests use a plain model of the tuner, its weights, the final run, both estimates and pooling, and problems whose exact answers are known. The longest walks are test/long_*.stet, which `stet test --scripts` runs. Overflow of the counters is checked at run time.

@@ -7,5 +7,5 @@ fn Tuner.steer(edit self, bins: [Bin]) {
   for bin in bins { _ = @propose(bin, 0.5, F64.max_value()) }
 }
 
-// README.md gives these defaults.
+// GUIDE.md gives these defaults.
 expect Options {} == Options { evenness_percent: 80, min_visits: 100, final_step: 1e-4 }

@@ -1,5 +1,5 @@
 #!/bin/bash
-# Releases programs that use this package, each in a new project, by the steps in README.md. It takes
+# Releases programs that use this package, each in a new project, by the steps in GUIDE.md. It takes
 # several minutes. Apart from the examples, each program is a file NAME.txt in releases/, since it
 # only compiles in such a project. NAME.out is what it has to print.
 source "$(dirname "$0")/../test/helpers/examples.sh"

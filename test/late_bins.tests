@@ -1,4 +1,4 @@
-// README.md's warnings about a rare bin that comes late, or that's dropped though it can be
+// GUIDE.md's warnings about a rare bin that comes late, or that's dropped though it can be
 // reached.
 import flatwalk { FinalRun, Tuner }
 import random

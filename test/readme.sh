@@ -1,7 +1,7 @@
 #!/bin/bash
-# Runs every example in README.md. The one that's marked file=NAME.stet is checked by check_NAME
-# below, and an example with no check fails. They're built inside this package, so their import is
-# changed, but nothing else is.
+# Runs every example in README.md and GUIDE.md. The one that's marked file=NAME.stet is checked by
+# check_NAME below, and an example with no check fails. They're built inside this package, so their
+# import is changed, but nothing else is.
 source "$(dirname "$0")/helpers/examples.sh"
 
 mkdir -p "$package/tmp"

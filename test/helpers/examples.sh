@@ -2,7 +2,7 @@
 set -euo pipefail
 
 package=$(cd "$(dirname "${BASH_SOURCE[0]}")/../.." && pwd)
-pages=("$package/README.md")
+pages=("$package/README.md" "$package/GUIDE.md")
 
 # Runs a command, and only shows what it printed if it fails.
 quietly() { "$@" > "$work/log" 2>&1 || { cat "$work/log"; exit 1; }; }
