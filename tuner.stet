@@ -17,7 +17,7 @@ pub type Tuner<Bin: Key + Copy + Owned> {
   inverse_step: Size,
   // A disruption is a discovery, a forced move or a drop. Each restarts the evenness test.
   has_passed_since_disruption: Bool,
-  // Claims count the visits since then from this. It's empty until the first disruption.
+  // This lets the claims count the visits since the last one. It's empty until the first.
   tallies_at_disruption: ProofOnly<Map<Bin, Tally>>,
   // Loading needs these two to check a save's other numbers. Both are 0 until there's a drop.
   dropped_visits: Size,  // The visits that went with the dropped bins.

@@ -44,7 +44,7 @@ check_weighted_mean() {
 # Each example has one check, and each check has one example.
 examples=$(sed -nE '/^```stet/ { s/^```stet file=(\w+)\.stet$/\1/; p }' "${pages[@]}" | sort)
 checks=$(compgen -A function check_ | sed 's/^check_//' | sort)
-diff <(echo "$examples") <(echo "$checks") || { echo "The examples and checks don't match."; exit 1; }
+diff <(echo "$examples") <(echo "$checks") || { echo "Examples and checks don't match."; exit 1; }
 
 for name in $examples; do
   example "$name" | sed 's|^import local/flatwalk|import flatwalk|' > "$name.stet"

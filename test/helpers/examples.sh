@@ -9,7 +9,7 @@ quietly() { "$@" > "$work/log" 2>&1 || { cat "$work/log"; exit 1; }; }
 
 # Prints the example that one of the pages opens with ```stet file=$1.stet.
 example() {
-  awk -v fence="\`\`\`stet file=$1.stet" '/^```/ { inside = $0 == fence; next } inside' "${pages[@]}"
+  awk -v name="$1" '/^```/ { inside = $2 == "file=" name ".stet"; next } inside' "${pages[@]}"
 }
 
 # Runs $1, a build of the example job, as the job's runs $2 to 12, and numbers what it prints.
